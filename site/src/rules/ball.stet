@@ -1,0 +1,80 @@
+// How a ball of thirty Sonobe units is joined. Its points are the corners of an icosahedron, and
+// each unit lies along one edge.
+
+pub const point_count = 12
+pub const unit_count = 30
+
+pub type Point = Int where 0 <= it < point_count
+pub type Unit = Int where 0 <= it < unit_count
+
+pub const points: List<Point> = List.filled_by(point_count, point => point)
+pub const units: List<Unit> = List.filled_by(unit_count, unit => unit)
+
+const letters = "ABCDEFGHIJKL"
+
+// The five points around each point, counterclockwise as seen from outside. A is the top of the
+// ball, B to F are its upper ring, G to K are its lower ring, and L is the bottom. Every other
+// table here is worked out from this one.
+const ring_letters = "BCDEF AFKGC ABGHD ACHIE ADIJF AEJKB CBKLH DCGLI EDHLJ FEILK BFJLG KJIHG"
+
+pub const rings: List<List<Point>> = ring_letters.words().list().map(read_ring)
+
+// The two points that each unit joins, in alphabetical order.
+pub const ends: List<(Point, Point)> = list_ends()
+
+// The five units that meet at each point, counterclockwise.
+pub const units_at: List<List<Unit>> =
+  points.map(point => rings[point].map(to => between(point, to)))
+
+// A unit has two pockets. These are the two neighbors whose flaps go into them.
+pub const holders: List<(Unit, Unit)> =
+  ends.map(((a, b)) => (between(a, next_around(a, b)), between(b, next_around(b, a))))
+
+fn read_ring(ring: Str) -> List<Point> { ring.bytes.map(letter => Int(letter - 'A')) }
+
+fn list_ends() -> List<(Point, Point)> {
+  var found = List<(Point, Point)>()
+  for a in points {
+    for b in points {
+      if a < b and rings[a].has(b) { found.push((a, b)) }
+    }
+  }
+
+  found
+}
+
+pub fn between(a: Point, b: Point) -> Unit {
+  ends.find((min(a, b), max(a, b))) else panic("no unit joins these points")
+}
+
+// The point that follows `from`, going counterclockwise around `center`.
+pub fn next_around(center: Point, from: Point) -> Point {
+  place = rings[center].find(from) else panic("these points aren't neighbors")
+  rings[center][(place + 1) % 5]
+}
+
+// Whether one of `unit`'s flaps goes into a pocket of `other`.
+pub fn tucks_into(unit: Unit, other: Unit) -> Bool {
+  holders[other].0 == unit or holders[other].1 == unit
+}
+
+pub fn point_name(point: Point) -> Text { letters[point..point + 1] }
+
+// A unit is named for its points, as in "AB".
+pub fn unit_name(unit: Unit) -> Text { point_name(ends[unit].0) + point_name(ends[unit].1) }
+
+pub fn unit_named(name: Str) -> Unit? { units.first_where(unit => unit_name(unit) == name) }
+
+// The ball never changes, so the build tries every case of these, and the claims rest on that.
+const has_two_points_a_unit: Bool = units.all(unit => {
+  points.filter(point => units_at[point].has(unit)) == [ends[unit].0, ends[unit].1]
+})
+
+const has_five_units_a_point: Bool =
+  points.all(point => { units.count(unit => units_at[point].has(unit)) == 5 })
+
+pub proof fn each_unit_belongs_to_exactly_two_points() {
+  claim ends.size == 30 and has_two_points_a_unit
+}
+
+pub proof fn units_meet_in_fives() { claim units_at.size == 12 and has_five_units_a_point }
