@@ -1,0 +1,26 @@
+// Ways for tests to set up a position.
+import ./ball { Unit }
+import ./position { Position }
+
+pub fn unit(name: Str) -> Unit { ball.unit_named(name) else panic("no unit is named {name}") }
+
+pub fn units(names: Str) -> List<Unit> { names.words().list().map(unit) }
+
+// The position after moves such as "AB KL AC".
+pub fn played(names: Str) -> Position {
+  var reached = Position {}
+  for move in units(names) { reached = reached.after(move) }
+  reached
+}
+
+// Plays a game in which each of the choices picks one of the moves that are allowed.
+pub fn wandered(choices: [u8]) -> Position {
+  var reached = Position {}
+  for choice in choices {
+    if reached.is_complete() { break }
+    moves = reached.moves()
+    reached = reached.after(moves[Int(choice) % moves.size])
+  }
+
+  reached
+}

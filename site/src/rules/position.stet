@@ -1,0 +1,150 @@
+// The rules of play: what a move does, and who has claimed what.
+import ./ball { Point, Unit, unit_count }
+
+pub const pulls_each = 3
+pub const units_to_claim = 3
+
+pub type Pulls = Int where 0 <= it <= pulls_each
+pub type Player = first | second
+
+pub fn Player.rival(self) -> Player {
+  if self == :first { :second } else { :first }
+}
+
+// A slot is barred for one turn after a pull. Otherwise the unit would just be put back.
+pub type Slot = open | barred | loose(Player) | locked(Player)
+
+pub fn Slot.owner(self) -> Player? {
+  match self {
+    :loose(player) | :locked(player) => player
+    :open | :barred => none
+  }
+}
+
+pub fn Slot.is_filled(self) -> Bool { self is :loose(_) | :locked(_) }
+
+pub type Slots = [Slot; unit_count]
+
+pub data Position {
+  slots: Slots = [Slot.open; unit_count],
+  mover: Player = :first,
+  first_pulls: Pulls = pulls_each,
+  second_pulls: Pulls = pulls_each,
+}
+
+pub fn Position.pulls_left(self, player: Player) -> Pulls {
+  if player == :first { @first_pulls } else { @second_pulls }
+}
+
+pub fn Position.is_complete(self) -> Bool { @slots.all(slot => slot.is_filled()) }
+
+// A move only has to name a unit, since what's in that slot decides what happens.
+pub type Ruling = insert | pull | is_locked | is_own | is_barred | no_pulls
+
+pub fn Position.ruling(self, unit: Unit) -> Ruling {
+  match @slots[unit] {
+    :open => :insert
+    :barred => :is_barred
+    :locked(_) => :is_locked
+    :loose(owner) if owner == @mover => :is_own
+    :loose(_) => if @pulls_left(@mover) > 0 { :pull } else { :no_pulls }
+  }
+}
+
+pub fn Position.allows(self, unit: Unit) -> Bool {
+  spec can_pull = @slots[unit] == :loose(@mover.rival()) and @pulls_left(@mover) > 0
+  claim result == (@slots[unit] == :open or can_pull)
+
+  @ruling(unit) is :insert | :pull
+}
+
+pub fn Position.moves(self) -> List<Unit> { ball.units.filter(unit => @allows(unit)) }
+
+// How many of the two neighbors that tuck into this slot are there.
+pub fn flaps_at(slots: Slots, unit: Unit) -> Int {
+  (one, other) = ball.holders[unit]
+  Int(slots[one].is_filled()) + Int(slots[other].is_filled())
+}
+
+pub fn Position.after(self, move: Unit) -> Position {
+  require @allows(move)
+  spec is_pull = @slots[move].is_filled()
+
+  // A locked unit is never removed, loosened or recolored.
+  claim every unit: Unit {
+    if @slots[unit] is :locked(_) { result.slots[unit] == @slots[unit] }
+  }
+
+  // Just one unit goes in or comes out, and just the slot that it leaves is barred.
+  claim result.slots[move].owner() == if is_pull { none } else { some(@mover) }
+  claim every unit: Unit {
+    unit == move or result.slots[unit].owner() == @slots[unit].owner()
+  }
+
+  claim every unit: Unit {
+    (result.slots[unit] == :barred) == (is_pull and unit == move)
+  }
+
+  // A unit locks when both flaps are tucked into it, and no sooner.
+  claim every unit: Unit {
+    is_held = result.slots[unit].is_filled() and flaps_at(result.slots, unit) == 2
+    (result.slots[unit] is :locked(_)) == (is_held or @slots[unit] is :locked(_))
+  }
+
+  // The players take turns, and only a pull costs one of the mover's pulls.
+  claim result.mover != @mover
+  claim result.pulls_left(@mover) == @pulls_left(@mover) - Int(is_pull)
+  claim result.pulls_left(result.mover) == @pulls_left(result.mover)
+
+  var next = Position { ..self, mover: @mover.rival() }
+  next.slots[move] = if @slots[move] == :open { :loose(@mover) } else { :open }
+  next.slots = settled(next.slots)
+  if @slots[move] != :open {
+    next.slots[move] = :barred
+    if @mover == :first { next.first_pulls -= 1 } else { next.second_pulls -= 1 }
+  }
+
+  next
+}
+
+fn settled(slots: Slots) -> Slots {
+  claim every unit: Unit { result[unit] == settled_slot(slots, unit) }
+
+  var next = slots
+  for unit in 0..unit_count { next[unit] = settled_slot(slots, unit) }
+  next
+}
+
+// Last turn's bar is lifted, and a unit that has both its flaps locks.
+fn settled_slot(slots: Slots, unit: Unit) -> Slot {
+  match slots[unit] {
+    :barred => :open
+    :loose(owner) if flaps_at(slots, unit) == 2 => :locked(owner)
+    else => slots[unit]
+  }
+}
+
+pub fn Position.share(self, point: Point, player: Player) -> Int {
+  ball.units_at[point].count(unit => @slots[unit].owner() == player)
+}
+
+// A claim lasts only as long as its majority does, so a pull can undo it.
+pub fn Position.claimant(self, point: Point) -> Player? {
+  claim every player: Player { (result == player) == (@share(point, player) >= 3) }
+  claim if @is_complete() { result is not none }
+
+  if @share(point, :first) >= units_to_claim { return :first }
+  if @share(point, :second) >= units_to_claim { return :second }
+  none
+}
+
+// A point is sealed once its majority is locked, and then it can't change hands.
+pub fn Position.is_sealed(self, point: Point) -> Bool {
+  Player.all.any(player => {
+    ball.units_at[point].count(unit => @slots[unit] == :locked(player)) >= units_to_claim
+  })
+}
+
+pub fn Position.score(self, player: Player) -> Int {
+  ball.points.count(point => @claimant(point) == player)
+}
