@@ -1,0 +1,67 @@
+// The lemmas behind `copies_share_a_standard_form`, which say that the turns form a group.
+part of turning
+
+// Turning by `one` and then by `another` comes to `combined[one][another]`, and `rest[one][whole]`
+// is the turn that's left to make up `whole`. The build checks both rules for every pair of turns.
+type Arithmetic { combined: List<List<Turn>>, rest: List<List<Turn>> }
+  where is_square(combined) and is_square(rest) and turns.all(one => turns.all(another => {
+    sources[combined[one][another]] == sources_of_both(one, another)
+      and combined[one][rest[one][another]] == another
+  }))
+
+const turns: List<Turn> = List.filled_by(turn_count, turn => turn)
+const arithmetic: Arithmetic = find_arithmetic()
+
+fn find_arithmetic() -> Arithmetic {
+  combined: List<List<Turn>> = turns.map(one => turns.map(another => {
+    sources.find(sources_of_both(one, another)) else panic("two turns always make a turn")
+  }))
+
+  rest: List<List<Turn>> = combined.map(row => turns.map(whole => {
+    row.find(whole) else panic("any turn can be reached from any other")
+  }))
+
+  Arithmetic { combined, rest }
+}
+
+fn is_square(rows: List<List<Turn>>) -> Bool {
+  rows.size == turn_count and rows.all(row => row.size == turn_count)
+}
+
+fn sources_of_both(one: Turn, another: Turn) -> List<Unit> {
+  sources[another].map(unit => sources[one][unit])
+}
+
+proof fn turns_combine(known: Arithmetic, start: Position, one: Turn, another: Turn) {
+  claim spelling(turned(start, one).slots, another)
+    == spelling(start.slots, known.combined[one][another])
+
+  prove turns[one] == one and turns[another] == another
+  prove sources[known.combined[one][another]] == sources_of_both(one, another)
+}
+
+proof fn turns_complete(known: Arithmetic, start: Position, one: Turn, whole: Turn) {
+  claim spelling(turned(start, one).slots, known.rest[one][whole]) == spelling(start.slots, whole)
+
+  prove turns[one] == one and turns[whole] == whole
+  prove known.combined[one][known.rest[one][whole]] == whole
+
+  turns_combine(known, start, one, known.rest[one][whole])
+}
+
+proof fn spellings_tell_apart(a: Position, a_turn: Turn, b: Position, b_turn: Turn) {
+  require spelling(a.slots, a_turn) == spelling(b.slots, b_turn)
+  claim turned(a, a_turn).slots == turned(b, b_turn).slots
+
+  prove every unit: Unit {
+    spelling(a.slots, a_turn)[unit] == letter(turned(a, a_turn).slots[unit])
+  }
+
+  prove every unit: Unit {
+    spelling(b.slots, b_turn)[unit] == letter(turned(b, b_turn).slots[unit])
+  }
+
+  prove every unit: Unit {
+    turned(a, a_turn).slots[unit] == turned(b, b_turn).slots[unit]
+  }
+}
