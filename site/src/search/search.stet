@@ -1,0 +1,157 @@
+// Looks ahead by alpha-beta search, a move deeper each round, until its budget runs out. It files
+// each position under its standard form, so work on one counts for all of its turned copies.
+import ../rules/ball { Unit }
+import ../rules/position { Position }
+import ../rules/turning { Turn }
+import ./estimate { estimate }
+
+// The budget counts positions and not seconds, so every device comes to the same answer. Moves that
+// are within `slack` of the best count as good too.
+pub data Effort { most_depth: Int, budget: Int, slack: Int = 0 }
+
+pub data Evaluation {
+  // How far ahead the player who is to move will be, in the units of `estimate`.
+  score: Int = 0,
+  depth: Int = 0,
+  // Whether every line was followed to the end of the game.
+  is_exact: Bool = false,
+  // The standard forms of the positions that the good moves lead to.
+  goals: List<Position> = [],
+  positions_seen: Int = 0,
+  // How often a turned copy of a position saved it from being searched.
+  copies_recognized: Int = 0,
+}
+
+pub fn evaluate(start: Position, effort: Effort) -> Evaluation {
+  deepen(turning.standard(start), effort)
+}
+
+pub proof fn turned_copies_get_the_same_evaluation(start: Position, turn: Turn, effort: Effort) {
+  claim evaluate(turning.turned(start, turn), effort) == evaluate(start, effort)
+
+  turning.copies_share_a_standard_form(start, turn)
+}
+
+// The good moves, on the ball as it really stands.
+pub fn Evaluation.good_moves(self, start: Position) -> List<Unit> {
+  claim every move in result { start.allows(move) }
+
+  start.moves().filter(move => @goals.has(turning.standard(start.after(move))))
+}
+
+// Where each move leads, with turned copies counted once.
+pub fn distinct_replies(start: Position) -> List<Position> {
+  var replies = List<Position>()
+  for move in start.moves() {
+    reply = turning.standard(start.after(move))
+    if not replies.has(reply) { replies.push(reply) }
+  }
+
+  replies
+}
+
+const beyond_any_score = 10_000
+
+// The score of a position at one depth lies from `low` to `high`. `seen_as` is the way that the
+// ball was turned when that was found.
+data Bounds { low: Int, high: Int, seen_as: Position }
+
+data Search {
+  budget: Int,
+  known: Map<(Position, Int), Bounds> = Map(),
+  positions_seen: Int = 0,
+  copies_recognized: Int = 0,
+}
+
+data Reply { reached: Position, score: Int = 0 }
+
+fn deepen(start: Position, effort: Effort) -> Evaluation {
+  var search = Search { budget: effort.budget }
+  var replies = distinct_replies(start).map(reached => Reply { reached }), depth = 0
+  while depth < min(effort.most_depth, longest_finish(start)) {
+    replies = search.rank(replies, depth, effort.slack) else break
+    depth += 1
+  }
+
+  score = replies.first()?.score else estimate(start)
+  Evaluation {
+    score,
+    depth,
+    is_exact: depth == longest_finish(start),
+    goals: replies.filter(reply => reply.score >= score - effort.slack).map(reply => reply.reached),
+    positions_seen: search.positions_seen,
+    copies_recognized: search.copies_recognized,
+  }
+}
+
+// Each pull takes a move, and another to fill its slot again.
+fn longest_finish(start: Position) -> Int {
+  gaps = start.slots.count(slot => not slot.is_filled())
+  if gaps == 0 { 0 } else { gaps + 2 * (start.first_pulls + start.second_pulls) }
+}
+
+// Scores the replies and puts the best first, or gives none if the budget runs out. Only those
+// within `slack` of the best get their true scores.
+fn Search.rank(edit self, replies: [Reply], depth: Int, slack: Int) -> List<Reply>? {
+  var ranked = List<Reply>(), best = -beyond_any_score
+  for reply in replies {
+    floor = best - slack - 1
+    score = -(try @score(reply.reached, depth, -beyond_any_score, -floor))
+    ranked.push(Reply { ..reply, score })
+    best = max(best, score)
+  }
+
+  @positions_seen += replies.size
+  ranked.sorted_by(reply => -reply.score)
+}
+
+// The true score if that's between `floor` and `ceiling`, and otherwise a bound beyond one of them.
+fn Search.score(edit self, at: Position, depth: Int, floor: Int, ceiling: Int) -> Int? {
+  if depth == 0 or at.is_complete() { return estimate(at) }
+
+  // One move from the horizon, it's quicker to look than to try sixty turns.
+  if depth == 1 { return @score_last_move(at, ceiling) }
+  if @positions_seen > @budget { return none }
+
+  key = (turning.standard(at), depth)
+  var bounds = @known.get(key)
+    else Bounds { low: -beyond_any_score, high: beyond_any_score, seen_as: at }
+  if bounds.low == bounds.high or bounds.low >= ceiling or bounds.high <= floor {
+    if bounds.seen_as != at { @copies_recognized += 1 }
+    return if bounds.high <= floor { bounds.high } else { bounds.low }
+  }
+
+  best = try @score_moves(at, depth, floor, ceiling)
+  if best > floor { bounds.low = best }
+  if best < ceiling { bounds.high = best }
+  @known[key] = bounds
+  best
+}
+
+fn Search.score_moves(edit self, at: Position, depth: Int, floor: Int, ceiling: Int) -> Int? {
+  replies = at.moves().map(move => {
+    reached = at.after(move)
+    Reply { reached, score: -estimate(reached) }
+  })
+
+  @positions_seen += replies.size
+
+  var best = -beyond_any_score
+  for reply in replies.sorted_by(it => -it.score) {
+    best = max(best, -(try @score(reply.reached, depth - 1, -ceiling, -max(floor, best))))
+    if best >= ceiling { break }
+  }
+
+  best
+}
+
+fn Search.score_last_move(edit self, at: Position, ceiling: Int) -> Int {
+  var best = -beyond_any_score
+  for move in at.moves() {
+    @positions_seen += 1
+    best = max(best, -estimate(at.after(move)))
+    if best >= ceiling { break }
+  }
+
+  best
+}
