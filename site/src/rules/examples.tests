@@ -24,3 +24,7 @@ pub fn wandered(choices: [u8]) -> Position {
 
   reached
 }
+
+// A whole game. The first player takes A, B, C, D, E, F and G, and so wins by 7 to 5.
+pub const seven_to_five =
+  "AB AE AC AF AD BF BC BK BG CH CG CD DE DH DI GH EF EI EJ GL FJ HI FK JL " + "GK IJ IL JK HL KL"
