@@ -1,0 +1,94 @@
+// Where each piece of paper lies. What shows of a unit is a square, folded along the diagonal that
+// joins its two points. So it has two facets, and each is one side of a three-sided peak.
+import math { pi }
+import ../rules/ball { Point, Unit }
+import ./space { Pose, Spot, Vector }
+
+// Every point is at a distance of 1 from the middle of the ball.
+pub const places: List<Vector> = ball.points.map(place_of)
+
+// The neighbor `holder` tucks its flap into this facet, over the ridge from `foot` to `peak`.
+pub data Facet { unit: Unit, holder: Unit, foot: Vector, toe: Vector, peak: Vector }
+
+pub const facets: List<Facet> = ball.ends.flat_map(((a, b)) => [facet_from(a, b), facet_from(b, a)])
+
+// How large the ball is in its picture, and how large a point's badge is.
+pub const scale = 0.74
+pub const badge_radius = 0.052
+
+fn place_of(point: Point) -> Vector {
+  match point {
+    0 => Vector { z: 1.0 }
+    1..=5 => ring_place(2 * (point - 1), 0.5)
+    6..=10 => ring_place(2 * (point - 6) + 1, -0.5)
+    else => Vector { z: -1.0 }
+  }
+}
+
+fn ring_place(tenths_around: Int, z: F64) -> Vector {
+  angle = F64(tenths_around) * pi / 5.0
+  Vector { x: -angle.sin(), y: angle.cos(), z }.direction()
+}
+
+fn facet_from(a: Point, b: Point) -> Facet {
+  c = ball.next_around(a, b)
+  (foot, toe) = (places[a], places[b])
+  base = (foot + toe + places[c]) / 3.0
+
+  // At this height the peak is the corner of a cube, as it is in paper.
+  height = (toe - foot).length() / 6.0.sqrt()
+  Facet {
+    unit: ball.between(a, b),
+    holder: ball.between(a, c),
+    foot,
+    toe,
+    peak: base + base.direction() * height,
+  }
+}
+
+// The direction of a unit from the middle of the ball.
+pub fn middle(unit: Unit) -> Vector {
+  (a, b) = ball.ends[unit]
+  (places[a] + places[b]).direction()
+}
+
+pub fn Facet.corners(self) -> List<Vector> { [@foot, @toe, @peak] }
+pub fn Facet.outward(self) -> Vector { (@toe - @foot).cross(@peak - @foot).direction() }
+
+// The corners of the holder's flap, where it lies on this facet.
+pub fn Facet.flap(self) -> List<Vector> {
+  [@foot.toward(@peak, 0.4), @peak.toward(@foot.toward(@toe, 0.5), 0.6), @peak]
+}
+
+pub fn project(pose: Pose, place: Vector) -> Spot {
+  seen = pose.see(place)
+  Spot { x: seen.x, y: -seen.y } * scale
+}
+
+// The facets are mirror images of each other, so the order of their centers is also the order in
+// which they hide each other.
+pub fn far_to_near(pose: Pose) -> List<Facet> {
+  facets.sorted_by(facet => pose.see(facet.foot + facet.toe + facet.peak).z)
+}
+
+// Points lie in hollows, so the peaks hide those that are near the edge.
+pub fn shows_point(pose: Pose, point: Point) -> Bool { pose.see(places[point]).z > 0.2 }
+
+// The unit that's drawn at a spot, unless a point's badge covers it.
+pub fn unit_at(pose: Pose, spot: Spot) -> Unit? {
+  is_on_badge = ball.points.any(point => {
+    shows_point(pose, point) and (project(pose, places[point]) - spot).length() < badge_radius
+  })
+
+  if is_on_badge { return none }
+  far_to_near(pose).last_where(facet => covers(pose, facet, spot))?.unit
+}
+
+// Only a facet that faces the viewer has the spot on the inner side of all three edges.
+fn covers(pose: Pose, facet: Facet, spot: Spot) -> Bool {
+  corners = facet.corners().map(corner => project(pose, corner) - spot)
+  [0, 1, 2].all(i => {
+    (from, to) = (corners[i], corners[(i + 1) % 3])
+    from.x * to.y - from.y * to.x <= 1e-9
+  })
+}

@@ -1,0 +1,41 @@
+fn held(rolls: [(i8, i8)]) -> Pose {
+  var pose = Pose {}
+  for (x, y) in rolls { pose = pose.rolled(Spot { x: F64(x), y: F64(y) } / 10.0) }
+  pose
+}
+
+test "every facet is half of the same square, and faces outward" {
+  facet = facets[each(0..60)]
+  expect (facet.foot - facet.peak).length().is_near(0.7435, 0.0001)
+  expect (facet.toe - facet.peak).length().is_near(0.7435, 0.0001)
+  expect (facet.foot - facet.peak).dot(facet.toe - facet.peak).is_near(0.0, 1e-9)
+  expect facet.outward().dot(facet.peak) > 0.0
+}
+
+test "the flaps that are drawn on a unit are those that lock it" {
+  unit = each(0..30)
+  (one, other) = ball.holders[unit]
+  expect facets.filter(facet => facet.unit == unit).map(facet => facet.holder) == [one, other]
+}
+
+test "however the ball is held, any unit can be brought round and picked" (rolls: [(i8, i8)]) {
+  pose = held(rolls)
+  for unit in ball.units { expect unit_at(pose.facing(middle(unit)), Spot {}) == unit }
+}
+
+test "a unit that's straight behind can be brought round" {
+  unit = each(0..30)
+  away = Pose {}.facing(middle(unit) * -1.0)
+  expect unit_at(away, Spot {}) != unit
+  expect unit_at(away.facing(middle(unit)), Spot {}) == unit
+}
+
+test "the near side follows a roll" {
+  moved = project(Pose {}.rolled(Spot { x: 0.3, y: 0.4 }), places[0])
+  expect moved.x.is_near(0.213, 0.001) and moved.y.is_near(0.284, 0.001)
+}
+
+test "neither a badge nor the background is a unit" {
+  expect unit_at(Pose {}, Spot { x: 0.02 }) is none
+  expect unit_at(Pose {}, Spot { x: 0.9, y: 0.9 }) is none
+}
