@@ -1,4 +1,4 @@
-// Where each piece of paper lies. What shows of a unit is a square, folded along the diagonal that
+// Where each piece of paper lies. What shows of a unit is a diamond, folded along the diagonal that
 // joins its two points. So it has two facets, and each is one side of a three-sided peak.
 import math { pi }
 import ../rules/ball { Point, Unit }
@@ -12,8 +12,11 @@ pub data Facet { unit: Unit, holder: Unit, foot: Vector, toe: Vector, peak: Vect
 
 pub const facets: List<Facet> = ball.ends.flat_map(((a, b)) => [facet_from(a, b), facet_from(b, a)])
 
+// Real peaks are 0.43 high. These are pressed down a little, so that they hide less of the board.
+const peak_height = 0.35
+
 // How large the ball is in its picture, and how large a point's badge is.
-pub const scale = 0.74
+pub const scale = 0.82
 pub const badge_radius = 0.052
 
 fn place_of(point: Point) -> Vector {
@@ -34,15 +37,12 @@ fn facet_from(a: Point, b: Point) -> Facet {
   c = ball.next_around(a, b)
   (foot, toe) = (places[a], places[b])
   base = (foot + toe + places[c]) / 3.0
-
-  // At this height the peak is the corner of a cube, as it is in paper.
-  height = (toe - foot).length() / 6.0.sqrt()
   Facet {
     unit: ball.between(a, b),
     holder: ball.between(a, c),
     foot,
     toe,
-    peak: base + base.direction() * height,
+    peak: base + base.direction() * peak_height,
   }
 }
 
@@ -57,7 +57,12 @@ pub fn Facet.outward(self) -> Vector { (@toe - @foot).cross(@peak - @foot).direc
 
 // The corners of the holder's flap, where it lies on this facet.
 pub fn Facet.flap(self) -> List<Vector> {
-  [@foot.toward(@peak, 0.4), @peak.toward(@foot.toward(@toe, 0.5), 0.6), @peak]
+  [@foot.toward(@peak, 0.5), @peak.toward(@foot.toward(@toe, 0.5), 0.46), @peak]
+}
+
+// The ends of some lines that run along the facet, beside its fold.
+pub fn Facet.stripes(self) -> List<(Vector, Vector)> {
+  [0.1, 0.3, 0.5, 0.7].map(share => (@foot.toward(@peak, share), @toe.toward(@peak, share)))
 }
 
 pub fn project(pose: Pose, place: Vector) -> Spot {
@@ -72,7 +77,7 @@ pub fn far_to_near(pose: Pose) -> List<Facet> {
 }
 
 // Points lie in hollows, so the peaks hide those that are near the edge.
-pub fn shows_point(pose: Pose, point: Point) -> Bool { pose.see(places[point]).z > 0.2 }
+pub fn shows_point(pose: Pose, point: Point) -> Bool { pose.see(places[point]).z > 0.15 }
 
 // The unit that's drawn at a spot, unless a point's badge covers it.
 pub fn unit_at(pose: Pose, spot: Spot) -> Unit? {

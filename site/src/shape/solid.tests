@@ -4,11 +4,11 @@ fn held(rolls: [(i8, i8)]) -> Pose {
   pose
 }
 
-test "every facet is half of the same square, and faces outward" {
+test "every facet is half of the same diamond, and faces outward" {
   facet = facets[each(0..60)]
-  expect (facet.foot - facet.peak).length().is_near(0.7435, 0.0001)
-  expect (facet.toe - facet.peak).length().is_near(0.7435, 0.0001)
-  expect (facet.foot - facet.peak).dot(facet.toe - facet.peak).is_near(0.0, 1e-9)
+  expect (facet.foot - facet.peak).length().is_near(0.7007, 0.0001)
+  expect (facet.toe - facet.peak).length().is_near(0.7007, 0.0001)
+  expect (facet.foot - facet.toe).length().is_near(1.0515, 0.0001)
   expect facet.outward().dot(facet.peak) > 0.0
 }
 
@@ -32,7 +32,7 @@ test "a unit that's straight behind can be brought round" {
 
 test "the near side follows a roll" {
   moved = project(Pose {}.rolled(Spot { x: 0.3, y: 0.4 }), places[0])
-  expect moved.x.is_near(0.213, 0.001) and moved.y.is_near(0.284, 0.001)
+  expect moved.x.is_near(0.236, 0.001) and moved.y.is_near(0.314, 0.001)
 }
 
 test "neither a badge nor the background is a unit" {
