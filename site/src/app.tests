@@ -1,9 +1,52 @@
-import test_tabs { css, open_tab }
+import test_tabs { css, wait }
+import ./driver { click_units, headline, look_at, on_ball, open_game, point_to, the_ball }
+import ./shape/space { Spot }
 
-test "the ball is painted in both papers" with test_tabs {
-  tab = open_tab("/")
-  (above, below) =
-    (tab.color_at(css("canvas"), 280.0, 180.0), tab.color_at(css("canvas"), 355.0, 380.0))
-  expect above.r > above.b + 60 and below.b > below.r + 40
-  expect tab.color_at(css("canvas"), 5.0, 5.0).a == 0
+with test_tabs
+
+test "two people insert units, claim a point, and lose it to a pull" {
+  tab = open_game()
+  click_units(tab, "AB AE AC AF AD")
+  expect ["AB", "AE", "AD"].map(name => look_at(tab, the_ball, on_ball(name)))
+    == [:coral, :indigo, :coral]
+  expect tab.texts(css(".total")) == ["1", "0"]
+  expect tab.texts(css(".player.first .point")) == ["A"]
+  expect headline(tab) == "Indigo to play"
+
+  click_units(tab, "AC")
+  expect look_at(tab, the_ball, on_ball("AC")) == :blank
+  expect tab.texts(css(".total")) == ["0", "0"]
+  expect tab.texts(css(".pulls")) == ["3 pulls left", "2 pulls left"]
+}
+
+test "a double click doesn't pull the unit that it inserted" {
+  tab = open_game()
+  point_to(tab, the_ball, on_ball("AB"))
+  tab.double_click(the_ball)
+  expect headline(tab) == "Indigo to play"
+}
+
+test "a drag carries the unit under the pointer along, and plays nothing" {
+  tab = open_game()
+  click_units(tab, "AC")
+  goal = on_ball("AC") + Spot { x: 0.8 }
+  tab.pointer_down()
+  point_to(tab, the_ball, goal)
+  wait(300ms)
+  tab.pointer_up()
+  expect look_at(tab, the_ball, goal) == :coral
+  expect look_at(tab, the_ball, on_ball("AC")) == :blank
+  expect headline(tab) == "Indigo to play"
+}
+
+test "a right click or an interrupted touch plays nothing, and the next click does" {
+  tab = open_game()
+  point_to(tab, the_ball, on_ball("AB"))
+  tab.right_click(the_ball)
+  (x, y) = driver.pixel(tab, the_ball, on_ball("AB"))
+  tab.finger_down(the_ball, x, y)
+  tab.cancel_touch()
+  expect headline(tab) == "Coral to play"
+  click_units(tab, "AB")
+  expect headline(tab) == "Indigo to play"
 }

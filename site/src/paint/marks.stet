@@ -5,7 +5,7 @@ import ./paper { ink, white }
 import ./pen { Pen }
 import ./scene { Scene }
 
-pub const gold = paper.hex(0xffd24d)
+pub const gold = paper.hex("#ffd24d")
 
 // A point's letter, on its claimant's color. A sealed point has a gold rim.
 pub fn paint_badge(pen: Pen, scene: Scene, point: Point, center: Spot, radius: F64) {

@@ -5,10 +5,11 @@ import ../rules/position { Player }
 pub data Color { red: F64, green: F64, blue: F64 }
 pub Color is vector
 
-pub const white = hex(0xfffdf8)
-pub const ink = hex(0x2b2530)
+pub const white = hex("#fffdf8")
+pub const ink = hex("#2b2530")
 
-pub fn hex(code: Int) -> Color {
+pub fn hex(css: Str) -> Color {
+  code = css[1..].parse_digits(16) else panic("a color is written as #rrggbb")
   Color { red: F64(code >> 16), green: F64((code >> 8) & 255), blue: F64(code & 255) }
 }
 
@@ -27,16 +28,16 @@ pub fn Color.css(self, opacity: F64 = 1.0) -> Text {
   "rgb({@red.round()} {@green.round()} {@blue.round()} / {opacity})"
 }
 
-pub table Paper | title: Str | code: Int {
-  coral         | "Coral"    | 0xe8553a
-  indigo        | "Indigo"   | 0x2f4b9e
-  amber         | "Amber"    | 0xe39410
-  teal          | "Teal"     | 0x0d6b70
-  rose          | "Rose"     | 0xe2608f
-  pine          | "Pine"     | 0x275c3a
+pub table Paper | title: Str | css: Literal {
+  coral         | "Coral"    | "#e8553a"
+  indigo        | "Indigo"   | "#2f4b9e"
+  amber         | "Amber"    | "#e39410"
+  teal          | "Teal"     | "#0d6b70"
+  rose          | "Rose"     | "#e2608f"
+  pine          | "Pine"     | "#275c3a"
 }
 
-pub fn Paper.color(self) -> Color { hex(@code) }
+pub fn Paper.color(self) -> Color { hex(@css) }
 
 // Each pair has a light paper and a dark one, so that they differ by more than hue.
 pub table Papers | first: Paper | second: Paper {

@@ -1,0 +1,48 @@
+// Steps and questions that the page tests share.
+import test_tabs { BrowserTab, TestColor, css, open_tab, wait }
+import ./rules/examples
+import ./shape/solid
+import ./shape/space { Spot }
+import ./state/camera
+
+pub const the_ball = css("#ball")
+
+pub fn open_game() -> BrowserTab { open_tab("/") }
+
+pub fn headline(tab: BrowserTab) -> Text { tab.texts(css(".news h2")).join("") }
+
+// Where a unit is drawn until the ball is turned.
+pub fn on_ball(name: Str) -> Spot {
+  solid.project(camera.opening_pose, solid.middle(examples.unit(name)) * 0.85)
+}
+
+pub fn pixel(tab: BrowserTab, target: Str, spot: Spot) -> (F64, F64) {
+  half = tab.bounding_box(target).width / 2.0
+  ((spot.x + 1.0) * half, (spot.y + 1.0) * half)
+}
+
+pub fn point_to(tab: BrowserTab, target: Str, spot: Spot) {
+  (x, y) = pixel(tab, target, spot)
+  tab.point_at(target, x, y)
+}
+
+pub fn click_at(tab: BrowserTab, target: Str, spot: Spot) {
+  point_to(tab, target, spot)
+  tab.pointer_down()
+  tab.pointer_up()
+}
+
+pub fn click_units(tab: BrowserTab, names: Str) {
+  for name in names.words() {
+    click_at(tab, the_ball, on_ball(name))
+    wait(700ms)
+  }
+}
+
+pub type Look = coral | indigo | blank
+
+pub fn look_at(tab: BrowserTab, target: Str, spot: Spot) -> Look {
+  (x, y) = pixel(tab, target, spot)
+  color: TestColor = tab.color_at(target, x, y)
+  if color.r > color.g + 50 { :coral } else if color.b > color.r + 25 { :indigo } else { :blank }
+}

@@ -1,0 +1,39 @@
+// Which way the ball is turned.
+import ../shape/space { Pose, Spot, Vector }
+
+pub const opening_pose = Pose {}.rolled(Spot { x: -0.12, y: -0.14 })
+
+pub var pose = opening_pose
+
+// A hand on the ball overrules whatever it was doing.
+pub fn hold() { glide.stop() }
+
+pub fn roll(by: Spot) {
+  hold()
+  @pose = @pose.rolled(by)
+}
+
+pub fn face(place: Vector) { glide(@pose.roll_to(place)) }
+
+pub fn prefers_stillness() -> Bool { Window.matches_media("(prefers-reduced-motion: reduce)") }
+
+const glide_ms = 550.0
+
+// Rolls the ball quickly at first, and slows it to a stop.
+pub action glide(by: Spot) {
+  restart if running
+
+  from = @pose
+  start = await Window.next_frame()
+  var left = 1.0
+  while left > 0.0 {
+    now = await Window.next_frame()
+    left = if prefers_stillness() { 0.0 } else { max(1.0 - (now - start) / glide_ms, 0.0) }
+    @pose = from.rolled(by * (1.0 - left.powi(3)))
+  }
+}
+
+// Lets the ball run on from a speed in radians a millisecond.
+pub fn coast(speed: Spot) {
+  if not prefers_stillness() { glide(speed * (glide_ms / 3.0)) }
+}

@@ -1,0 +1,43 @@
+.scores { grid-area: scores; display: grid; gap: 0.75rem }
+
+.news h2 { font-size: 1.6rem }
+
+.player {
+  display: grid;
+  grid-template-columns: 1fr auto;
+  align-content: start;
+  gap: 0.3rem 0;
+  padding: 0.75rem 1rem;
+  border-radius: 0.5rem;
+  /* The corner is turned down, to show the player's paper. */
+  background: linear-gradient(315deg, var(--paper) 1.1rem, var(--sheet) calc(1.1rem + 1px));
+  box-shadow: 0 0 0 1px var(--rule);
+  transition: box-shadow 0.2s;
+}
+
+.player.to-move { box-shadow: 0 0 0 2px var(--paper), 0 0.4rem 1rem -0.4rem var(--paper) }
+
+h3 { font-size: 1.2rem }
+
+.total {
+  grid-area: 1 / 2 / 3;
+  color: var(--paper);
+  font: 700 2.8rem / 1 var(--font-heading);
+  font-variant-numeric: lining-nums;
+}
+
+.pulls, .claims { display: flex; align-items: center; color: var(--soft-ink); font-size: 0.85rem }
+.pulls { gap: 0.1rem; white-space: nowrap }
+.pulls span { display: flex; color: var(--paper) }
+.pulls span:last-of-type { margin-right: 0.25rem }
+.pulls .spent { opacity: 0.2 }
+.claims { grid-column: 1 / 3; flex-wrap: wrap; gap: 0.35rem; min-height: 1.4rem }
+
+@media (max-width: 66rem) {
+  .scores { grid-template-columns: 1fr 1fr; gap: 0.5rem }
+  .news { grid-column: 1 / 3 }
+  .player { padding: 0.5rem 0.65rem }
+  .total { grid-area: 1 / 2; font-size: 1.8rem }
+  .pulls { grid-column: 1 / 3 }
+  .claims { display: none }
+}
