@@ -48,6 +48,10 @@ canvas { display: block; width: 100%; height: auto }
     radial-gradient(closest-side, #d9c6a5 60%, transparent);
 }
 
+.survey { grid-area: survey; display: grid; gap: 0.75rem }
+figure { margin: 0 }
+figcaption { margin-top: 0.25rem; color: var(--soft-ink); font-size: 0.8rem; text-align: center }
+
 .point {
   display: inline-grid;
   place-items: center;
@@ -65,4 +69,6 @@ canvas { display: block; width: 100%; height: auto }
 @media (max-width: 66rem) {
   .play { grid-template: "scores" "stage" "survey" "advice" / minmax(0, 1fr) }
   .stage { max-width: 34rem }
+  .survey { grid-template-columns: repeat(auto-fit, minmax(17rem, 1fr)); align-items: center }
+  .survey figure { order: 1 }
 }

@@ -12,6 +12,12 @@ view Page() {
     <main class="play">
       <Scores/>
       <div class="stage"><board.Ball/></div>
+      <section class="survey" aria-label="Both sides">
+        <figure>
+          <board.FlatMap/>
+          <figcaption>"The whole ball, pressed flat. Point L is the rim."</figcaption>
+        </figure>
+      </section>
     </main>
   </div>
 }

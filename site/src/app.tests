@@ -1,5 +1,7 @@
 import test_tabs { css, wait }
-import ./driver { click_units, headline, look_at, on_ball, open_game, point_to, the_ball }
+import ./driver {
+  click_units, headline, look_at, on_ball, open_game, painted, play, point_to, the_ball,
+}
 import ./shape/space { Spot }
 
 with test_tabs
@@ -48,5 +50,21 @@ test "a right click or an interrupted touch plays nothing, and the next click do
   tab.cancel_touch()
   expect headline(tab) == "Coral to play"
   click_units(tab, "AB")
+  expect headline(tab) == "Indigo to play"
+}
+
+test "the map shows both sides, and a click on it brings that unit round" {
+  tab = open_game()
+  play(tab, "AB KL GH CG")
+  expect (painted(tab, :coral), painted(tab, :indigo)) == ("AB GH", "CG KL")
+  play(tab, "AB")
+  expect look_at(tab, the_ball, Spot {}) == :coral
+  expect headline(tab) == "Coral to play"
+}
+
+test "a locked unit can't be pulled" {
+  tab = open_game()
+  play(tab, "AB AC BF AB")
+  expect painted(tab, :coral) == "AB BF"
   expect headline(tab) == "Indigo to play"
 }

@@ -1,13 +1,20 @@
 // Steps and questions that the page tests share.
 import test_tabs { BrowserTab, TestColor, css, open_tab, wait }
+import ./rules/ball
 import ./rules/examples
+import ./shape/flat
 import ./shape/solid
 import ./shape/space { Spot }
 import ./state/camera
 
 pub const the_ball = css("#ball")
+pub const the_map = css("#map")
 
-pub fn open_game() -> BrowserTab { open_tab("/") }
+pub fn open_game() -> BrowserTab {
+  tab = open_tab("/")
+  tab.set_frame_rate(10)
+  tab
+}
 
 pub fn headline(tab: BrowserTab) -> Text { tab.texts(css(".news h2")).join("") }
 
@@ -15,6 +22,8 @@ pub fn headline(tab: BrowserTab) -> Text { tab.texts(css(".news h2")).join("") }
 pub fn on_ball(name: Str) -> Spot {
   solid.project(camera.opening_pose, solid.middle(examples.unit(name)) * 0.85)
 }
+
+pub fn on_map(name: Str) -> Spot { flat.project(solid.middle(examples.unit(name))) }
 
 pub fn pixel(tab: BrowserTab, target: Str, spot: Spot) -> (F64, F64) {
   half = tab.bounding_box(target).width / 2.0
@@ -39,10 +48,24 @@ pub fn click_units(tab: BrowserTab, names: Str) {
   }
 }
 
+pub fn play(tab: BrowserTab, names: Str) {
+  for name in names.words() {
+    click_at(tab, the_map, on_map(name))
+    wait(1s)
+  }
+}
+
 pub type Look = coral | indigo | blank
 
 pub fn look_at(tab: BrowserTab, target: Str, spot: Spot) -> Look {
   (x, y) = pixel(tab, target, spot)
   color: TestColor = tab.color_at(target, x, y)
   if color.r > color.g + 50 { :coral } else if color.b > color.r + 25 { :indigo } else { :blank }
+}
+
+// The names of all the units that the map paints in a color.
+pub fn painted(tab: BrowserTab, look: Look) -> Text {
+  ball.units.map(ball.unit_name)
+    .filter(name => look_at(tab, the_map, on_map(name)) == look)
+    .join(" ")
 }

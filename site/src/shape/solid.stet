@@ -52,6 +52,19 @@ pub fn middle(unit: Unit) -> Vector {
   (places[a] + places[b]).direction()
 }
 
+// The unit that lies in a direction from the middle of the ball.
+pub fn unit_toward(direction: Vector) -> Unit {
+  ball.units.max_by(unit => middle(unit).dot(direction)) else panic("a ball has units")
+}
+
+pub fn facets_of(unit: Unit) -> [Facet; 2] { [facets[2 * unit], facets[2 * unit + 1]] }
+
+// A unit's four corners, in order.
+pub fn diamond(unit: Unit) -> List<Vector> {
+  [one, other] = facets_of(unit)
+  [one.foot, one.peak, other.foot, other.peak]
+}
+
 pub fn Facet.corners(self) -> List<Vector> { [@foot, @toe, @peak] }
 pub fn Facet.outward(self) -> Vector { (@toe - @foot).cross(@peak - @foot).direction() }
 

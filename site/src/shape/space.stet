@@ -5,6 +5,7 @@ pub data Spot { x: F64 = 0.0, y: F64 = 0.0 }
 pub Spot is vector
 
 pub fn Spot.length(self) -> F64 { @x.hypot(@y) }
+pub fn Spot.with_length(self, length: F64) -> Spot { self * (length / @length()) }
 
 pub data Vector { x: F64 = 0.0, y: F64 = 0.0, z: F64 = 0.0 }
 pub Vector is vector
@@ -55,7 +56,7 @@ pub fn Pose.roll_to(self, place: Vector) -> Spot {
   angle = offset.length().atan2(seen.z)
 
   // From straight behind, every way round is as short as any other.
-  if offset.length() < 1e-6 { Spot { x: angle } } else { offset * (angle / offset.length()) }
+  if offset.length() < 1e-6 { Spot { x: angle } } else { offset.with_length(angle) }
 }
 
 pub fn Pose.facing(self, place: Vector) -> Pose { @rolled(@roll_to(place)) }

@@ -1,6 +1,7 @@
-// The ball that people turn and play on.
+// The ball that people turn and play on, and the map that shows all of it.
 import extra/gestures
 import ../paint/scene { Scene }
+import ../shape/flat
 import ../shape/solid
 import ../shape/space { Spot }
 import ../state/camera
@@ -52,5 +53,22 @@ pub view Ball() {
     on.pointermove={move(event)}
     on.pointerup={lift(event)}
     on.pointercancel={@pointers.cancel(event)}
+  />
+}
+
+pub view FlatMap() {
+  fn choose(event: PointerEvent) {
+    unit = flat.unit_at(spot_of(event)) else return
+    camera.face(solid.middle(unit))
+    session.play(unit)
+  }
+
+  <Picture
+    id="map"
+    scene={@shown}
+    form={:flat}
+    pixels={760}
+    aria-label="A flat map of all thirty units"
+    on.click={choose(event)}
   />
 }

@@ -1,16 +1,23 @@
 import browser
 import ../paint/ball_painter
+import ../paint/map_painter
 import ../paint/pen
 import ../paint/scene { Scene }
 
+pub type Form = round | flat
+
 // A square canvas that's painted again whenever its scene changes, and only then.
-pub view Picture(scene: Scene, pixels: Int, ...canvas) {
+pub view Picture(scene: Scene, pixels: Int, form: Form = :round, ...canvas) {
   var surface: HTMLCanvasElement? = none
 
   task repaint {
     restart on scene, @surface is none
 
-    ball_painter.paint(pen.start(@surface else return) else return, scene)
+    fresh_pen = pen.start(@surface else return) else return
+    match form {
+      :round => ball_painter.paint(fresh_pen, scene)
+      :flat => map_painter.paint(fresh_pen, scene)
+    }
   }
 
   <canvas width={pixels} height={pixels} role="img" on.mount={@surface = element} ...></canvas>

@@ -1,0 +1,39 @@
+// Paints the ball pressed flat.
+import ../rules/ball { Unit }
+import ../shape/flat
+import ../shape/solid
+import ../shape/space { Spot }
+import ./marks
+import ./paper { ink, white }
+import ./pen { Pen }
+import ./scene { Scene }
+
+pub fn paint(pen: Pen, scene: Scene) {
+  pen.circle(Spot {}, flat.radius + 0.035)
+  pen.fill((scene.point_color(flat.rim_point) else white).css())
+  pen.stroke(ink.css(opacity: 0.35), 0.006)
+  for unit in ball.units { paint_unit(pen, scene, unit) }
+  for facet in solid.facets {
+    color = scene.unit_color(facet.holder) else continue
+    pen.polygon(flat.outline(facet.flap()))
+    pen.fill(color.css())
+    pen.stroke(ink.css(opacity: 0.3), 0.004)
+  }
+
+  for point in ball.points {
+    for spot in flat.badge_spots(point) {
+      marks.paint_badge(pen, scene, point, spot, flat.badge_radius)
+    }
+  }
+}
+
+fn paint_unit(pen: Pen, scene: Scene, unit: Unit) {
+  pen.polygon(flat.outline(solid.diamond(unit)))
+  pen.fill((scene.unit_color(unit) else white).css())
+  pen.stroke(ink.css(opacity: 0.5), 0.007)
+  if scene.position.slots[unit] is not :loose(_) { return }
+  for (from, to) in solid.facets_of(unit).flat_map(facet => facet.stripes()) {
+    pen.path(flat.curve(from, to))
+    pen.stroke(white.css(opacity: 0.55), 0.008)
+  }
+}
