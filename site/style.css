@@ -13,13 +13,16 @@
 
 body { background: var(--desk) }
 h1, h2, h3, p { margin: 0 }
+h2, h3 { font-family: var(--font-heading) }
+button:where(:not(.primary)) { background: var(--sheet); border-color: var(--rule) }
+button:where(:not(.primary):enabled:hover) { border-color: var(--soft-ink) }
 canvas { display: block; width: 100%; height: auto }
 
 /* The page sets --first and --second to the players' papers. */
 .first { --paper: var(--first) }
 .second { --paper: var(--second) }
 
-.page { max-width: 96rem; margin: auto; padding: 0 clamp(0.75rem, 2.2vw, 2rem) 1rem }
+.page { max-width: 96rem; margin: auto; padding: 0 clamp(0.75rem, 2.2vw, 2rem) 1rem; background: none }
 
 .masthead { display: flex; align-items: center; gap: 0.5rem; min-height: 4.25rem }
 .masthead h1 { margin-right: auto; font-size: clamp(1.15rem, 4vw, 1.7rem) }
@@ -29,7 +32,7 @@ canvas { display: block; width: 100%; height: auto }
   grid-template:
     "scores stage survey" auto
     "advice stage survey" 1fr
-    / 16rem minmax(0, 1fr) clamp(17rem, 25vw, 23rem);
+    / 16rem minmax(0, 1fr) clamp(17rem, 27vw, 25rem);
   gap: 0.75rem 1rem;
   align-items: start;
 }
@@ -40,12 +43,25 @@ canvas { display: block; width: 100%; height: auto }
   width: min(100%, max(100dvh - 9rem, 18rem));
 }
 
-#ball {
-  touch-action: none;
-  cursor: grab;
+.floating {
   background:
     radial-gradient(32% 4% at 50% 96%, #6b4a2440, transparent),
     radial-gradient(closest-side, #d9c6a5 60%, transparent);
+}
+
+#ball { touch-action: none; cursor: grab }
+canvas.clickable, #ball.clickable { cursor: pointer }
+
+.tools { display: flex; flex-wrap: wrap; justify-content: center; gap: 0.5rem; margin-top: 0.5rem }
+
+/* A slip of paper that lies on the desk. */
+.slip {
+  display: grid;
+  gap: 0.7rem;
+  padding: 0.9rem 1rem;
+  border-radius: 0.5rem;
+  background: var(--sheet);
+  box-shadow: 0 0 0 1px var(--rule);
 }
 
 .survey { grid-area: survey; display: grid; gap: 0.75rem }

@@ -1,6 +1,26 @@
-import ./state/session
-import ./views/board
-import ./views/scores { Scores }
+// A game for two, played by slotting paper units into a ball.
+import ./state/attention
+import ./state/camera
+import ./state/session { Setup }
+import ./views/play { Play }
+import ./views/welcome { Welcome }
+
+type Screen = welcome | play
+
+var chosen_screen = Screen.play
+live screen = if session.has_started { @chosen_screen } else { Screen.welcome }
+
+fn show(next: Screen) {
+  @chosen_screen = next
+  Window.scroll("html", 0, 0)
+}
+
+fn start(setup: Setup) {
+  session.start(setup)
+  attention.clear()
+  camera.reset()
+  show(:play)
+}
 
 view Page() {
   <div
@@ -8,16 +28,17 @@ view Page() {
     style.--first={session.papers.first.css}
     style.--second={session.papers.second.css}
   >
-    <header class="masthead"><h1>"Thirty Folds Make a Ball"</h1></header>
-    <main class="play">
-      <Scores/>
-      <div class="stage"><board.Ball/></div>
-      <section class="survey" aria-label="Both sides">
-        <figure>
-          <board.FlatMap/>
-          <figcaption>"The whole ball, pressed flat. Point L is the rim."</figcaption>
-        </figure>
-      </section>
-    </main>
+    if @screen != :welcome { <Masthead/> }
+    match @screen {
+      :welcome => <Welcome on.start={start(value)} on.resume={show(:play)}/>
+      :play => <Play/>
+    }
   </div>
+}
+
+view Masthead() {
+  <header class="masthead">
+    <h1>"Thirty Folds Make a Ball"</h1>
+    <button on.click={show(:welcome)}>"New game"</button>
+  </header>
 }

@@ -13,6 +13,7 @@ pub const the_map = css("#map")
 pub fn open_game() -> BrowserTab {
   tab = open_tab("/")
   tab.set_frame_rate(10)
+  tab.click("Start folding")
   tab
 }
 
@@ -53,6 +54,8 @@ pub fn play(tab: BrowserTab, names: Str) {
     click_at(tab, the_map, on_map(name))
     wait(1s)
   }
+
+  tab.hover(css("h1"))
 }
 
 pub type Look = coral | indigo | blank

@@ -1,5 +1,5 @@
 // Paints the ball in the round. Empty slots are tracing paper, so the far side shows through them.
-import ../rules/ball
+import ../rules/ball { Unit }
 import ../shape/solid { Facet }
 import ../shape/space { Spot, Vector }
 import ./marks
@@ -11,13 +11,39 @@ const light = Vector { x: -0.42, y: 0.58, z: 0.7 }
 
 pub fn paint(pen: Pen, scene: Scene) {
   for facet in solid.far_to_near(scene.pose) {
-    if scene.pose.see(facet.outward()).z > 0.0 {
+    if facet.faces(scene.pose) {
       paint_outside(pen, scene, facet)
     } else {
       paint_inside(pen, scene, facet)
     }
   }
 
+  for unit in scene.outlined { paint_highlight(pen, scene, unit) }
+  if scene.last_move is some(unit) { paint_last_move(pen, scene, unit) }
+  paint_badges(pen, scene)
+}
+
+// The outline shows faintly where the unit is out of sight, so that it's easy to find.
+fn paint_highlight(pen: Pen, scene: Scene, unit: Unit) {
+  is_near = scene.pose.see(solid.middle(unit)).z > -0.1
+  for facet in solid.facets_of(unit) {
+    pen.path(outline(scene, [facet.foot, facet.peak, facet.toe]))
+    pen.faded(
+      if is_near and facet.faces(scene.pose) { 1.0 } else { 0.2 },
+      () => marks.highlight(pen, 0.011),
+    )
+  }
+}
+
+fn paint_last_move(pen: Pen, scene: Scene, unit: Unit) {
+  [facet, _] = solid.facets_of(unit)
+  center = solid.project(scene.pose, facet.foot.toward(facet.toe, 0.5))
+  if solid.unit_at(scene.pose, center) == unit {
+    marks.paint_last_move(pen, scene, unit, center, 0.022)
+  }
+}
+
+fn paint_badges(pen: Pen, scene: Scene) {
   for point in ball.points {
     if not solid.shows_point(scene.pose, point) { continue }
     place = solid.places[point]
@@ -50,7 +76,13 @@ fn paint_outside(pen: Pen, scene: Scene, facet: Facet) {
   color = scene.unit_color(facet.unit)
   match color {
     some(paper_color) => paint_paper(pen, scene, facet, lit(scene, facet, paper_color), 1.0)
-    none => paint_paper(pen, scene, facet, lit(scene, facet, white).mixed(white, 0.35), 0.92)
+    none => paint_paper(
+      pen,
+      scene,
+      facet,
+      lit(scene, facet, scene.blank_color(facet.unit)).mixed(white, 0.35),
+      0.95,
+    )
   }
 
   if scene.position.slots[facet.unit] is :loose(_) {

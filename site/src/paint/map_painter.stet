@@ -9,7 +9,7 @@ import ./pen { Pen }
 import ./scene { Scene }
 
 pub fn paint(pen: Pen, scene: Scene) {
-  pen.circle(Spot {}, flat.radius + 0.035)
+  pen.circle(Spot {}, flat.rim_radius)
   pen.fill((scene.point_color(flat.rim_point) else white).css())
   pen.stroke(ink.css(opacity: 0.35), 0.006)
   for unit in ball.units { paint_unit(pen, scene, unit) }
@@ -18,6 +18,19 @@ pub fn paint(pen: Pen, scene: Scene) {
     pen.polygon(flat.outline(facet.flap()))
     pen.fill(color.css())
     pen.stroke(ink.css(opacity: 0.3), 0.004)
+  }
+
+  paint_marks(pen, scene)
+}
+
+fn paint_marks(pen: Pen, scene: Scene) {
+  for unit in scene.outlined {
+    pen.polygon(flat.outline(solid.diamond(unit)))
+    marks.highlight(pen, 0.018)
+  }
+
+  if scene.last_move is some(unit) {
+    marks.paint_last_move(pen, scene, unit, flat.project(solid.middle(unit)), 0.028)
   }
 
   for point in ball.points {
@@ -29,7 +42,7 @@ pub fn paint(pen: Pen, scene: Scene) {
 
 fn paint_unit(pen: Pen, scene: Scene, unit: Unit) {
   pen.polygon(flat.outline(solid.diamond(unit)))
-  pen.fill((scene.unit_color(unit) else white).css())
+  pen.fill((scene.unit_color(unit) else scene.blank_color(unit)).css())
   pen.stroke(ink.css(opacity: 0.5), 0.007)
   if scene.position.slots[unit] is not :loose(_) { return }
   for (from, to) in solid.facets_of(unit).flat_map(facet => facet.stripes()) {

@@ -1,5 +1,5 @@
 // The signs that go on top of the paper.
-import ../rules/ball { Point }
+import ../rules/ball { Point, Unit }
 import ../shape/space { Spot }
 import ./paper { ink, white }
 import ./pen { Pen }
@@ -21,4 +21,23 @@ pub fn paint_badge(pen: Pen, scene: Scene, point: Point, center: Spot, radius: F
     radius * 1.05,
     if color is none { ink.css() } else { white.css() },
   )
+}
+
+// Goes over the pen's shape with a line that stands out on any paper.
+pub fn highlight(pen: Pen, width: F64) {
+  pen.stroke(ink.css(), width * 1.7)
+  pen.stroke(gold.css(), width)
+}
+
+// A ring on the unit that just went in, or a cross where one just came out.
+pub fn paint_last_move(pen: Pen, scene: Scene, unit: Unit, center: Spot, size: F64) {
+  if scene.position.slots[unit] == :barred {
+    for arm in [Spot { x: size, y: size }, Spot { x: size, y: -size }] {
+      pen.path([center - arm * 1.3, center + arm * 1.3])
+      pen.stroke(ink.css(), size * 0.6)
+    }
+  } else {
+    pen.circle(center, size)
+    pen.stroke(white.css(), size * 0.6)
+  }
 }

@@ -4,7 +4,15 @@ import ../rules/position { Player, Position }
 import ../shape/space { Pose }
 import ./paper { Color, Papers, white }
 
-pub data Scene { position: Position, papers: Papers, pose: Pose = Pose {} }
+pub data Scene {
+  position: Position,
+  papers: Papers,
+  pose: Pose = Pose {},
+  outlined: List<Unit> = [],
+  // An empty slot to tint, as a taste of the mover's unit.
+  preview: Unit? = none,
+  last_move: Unit? = none,
+}
 
 pub fn Scene.color_of(self, player: Player) -> Color { @papers.of_player(player).color() }
 
@@ -15,6 +23,10 @@ pub fn Scene.unit_color(self, unit: Unit) -> Color? {
     :loose(owner) => @color_of(owner).mixed(white, 0.25)
     :open | :barred => none
   }
+}
+
+pub fn Scene.blank_color(self, unit: Unit) -> Color {
+  if @preview == unit { white.mixed(@color_of(@position.mover), 0.18) } else { white }
 }
 
 pub fn Scene.point_color(self, point: Point) -> Color? { @color_of(try @position.claimant(point)) }

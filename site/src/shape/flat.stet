@@ -5,20 +5,26 @@ import ../rules/ball { Point, Unit }
 import ./solid
 import ./space { Spot, Vector }
 
-pub const radius = 0.91
-pub const badge_radius = 0.075
+pub const radius = 0.875
+pub const rim_radius = 0.925
+pub const badge_radius = 0.064
 pub const rim_point: Point = 11
+
+// This enlarges the middle. At 0.5 every unit would have the same area, but the outer ones would be
+// slivers.
+const bulge = 0.35
 
 pub fn project(place: Vector) -> Spot {
   offset = Spot { x: place.x, y: -place.y }
   if offset.length() == 0.0 { return offset }
-  offset.with_length(radius * offset.length().atan2(place.z) / pi)
+  angle = offset.length().atan2(place.z)
+  offset.with_length(radius * (bulge * angle).sin() / (bulge * pi).sin())
 }
 
 // The rim has a badge for each of its five units.
 pub fn badge_spots(point: Point) -> List<Spot> {
   if point != rim_point { return [project(solid.places[point])] }
-  ball.rings[point].map(neighbor => project(solid.places[neighbor]).with_length(radius))
+  ball.rings[point].map(neighbor => project(solid.places[neighbor]).with_length(rim_radius))
 }
 
 const curve_steps = 16
@@ -57,7 +63,7 @@ pub fn unit_at(spot: Spot) -> Unit? {
   is_on_badge =
     ball.points.flat_map(badge_spots).any(badge => (badge - spot).length() < badge_radius)
   if is_on_badge or spot.length() > radius { return none }
-  angle = spot.length() / radius * pi
+  angle = (spot.length() / radius * (bulge * pi).sin()).asin() / bulge
   offset = spot.with_length(angle.sin())
   solid.unit_toward(Vector { x: offset.x, y: -offset.y, z: angle.cos() })
 }

@@ -57,6 +57,12 @@ pub fn unit_toward(direction: Vector) -> Unit {
   ball.units.max_by(unit => middle(unit).dot(direction)) else panic("a ball has units")
 }
 
+// The next unit along, in a direction on the screen. The step is just long enough to leave a unit
+// by its longer diagonal.
+pub fn unit_beside(pose: Pose, unit: Unit, direction: Spot) -> Unit {
+  unit_toward(pose.facing(middle(unit)).rolled(direction.with_length(-0.72)).front)
+}
+
 pub fn facets_of(unit: Unit) -> [Facet; 2] { [facets[2 * unit], facets[2 * unit + 1]] }
 
 // A unit's four corners, in order.
@@ -67,6 +73,7 @@ pub fn diamond(unit: Unit) -> List<Vector> {
 
 pub fn Facet.corners(self) -> List<Vector> { [@foot, @toe, @peak] }
 pub fn Facet.outward(self) -> Vector { (@toe - @foot).cross(@peak - @foot).direction() }
+pub fn Facet.faces(self, pose: Pose) -> Bool { pose.see(@outward()).z > 0.0 }
 
 // The corners of the holder's flap, where it lies on this facet.
 pub fn Facet.flap(self) -> List<Vector> {

@@ -39,3 +39,19 @@ test "neither a badge nor the background is a unit" {
   expect unit_at(Pose {}, Spot { x: 0.02 }) is none
   expect unit_at(Pose {}, Spot { x: 0.9, y: 0.9 }) is none
 }
+
+test "however the ball is held, steps in four directions reach every unit" (rolls: [(i8, i8); 2]) {
+  var reached: List<(Unit, Pose)> = [(0, held(rolls).facing(middle(0)))], done = 0
+  while done < reached.size {
+    (unit, pose) = reached[done]
+    for direction in [Spot { x: 1.0 }, Spot { x: -1.0 }, Spot { y: 1.0 }, Spot { y: -1.0 }] {
+      next = unit_beside(pose, unit, direction)
+      expect next != unit
+      if not reached.any(it => it.0 == next) { reached.push((next, pose.facing(middle(next)))) }
+    }
+
+    done += 1
+  }
+
+  expect reached.size == 30
+}

@@ -1,4 +1,5 @@
 // Which way the ball is turned.
+import math
 import ../shape/space { Pose, Spot, Vector }
 
 pub const opening_pose = Pose {}.rolled(Spot { x: -0.12, y: -0.14 })
@@ -13,7 +14,14 @@ pub fn roll(by: Spot) {
   @pose = @pose.rolled(by)
 }
 
+pub fn reset() {
+  hold()
+  @pose = opening_pose
+}
+
 pub fn face(place: Vector) { glide(@pose.roll_to(place)) }
+
+pub fn turn_over() { glide(Spot { x: math.pi }) }
 
 pub fn prefers_stillness() -> Bool { Window.matches_media("(prefers-reduced-motion: reduce)") }
 

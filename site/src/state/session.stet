@@ -1,16 +1,30 @@
-// The game that's being played.
+// The game that's being played. It's kept in the browser, and is the same in every tab.
+import json { Json }
+import storage
 import ../paint/paper { Papers }
 import ../rules/ball { Unit }
 import ../rules/game { Game }
 import ../rules/position { Player }
 
-var moves: List<Unit> = []
+pub data Setup { papers: Papers = :sunset }
+pub Setup is Json
 
-pub live papers = Papers.sunset
-pub live current = Game(@moves)
+data Saved { setup: Setup? = none, moves: List<Unit> = [] }
+Saved is Json
+
+live saved = storage.slot("game", Saved {})
+
+pub live has_started = @saved.value.setup is not none
+pub live setup = @saved.value.setup else Setup {}
+pub live papers = @setup.papers
+pub live current = Game(@saved.value.moves)
 pub live now = @current.now
 
 pub fn name_of(player: Player) -> Str { @papers.of_player(player).title }
+
+pub fn start(chosen: Setup) { @saved.set(Saved { setup: chosen }) }
+
+fn save_moves(moves: List<Unit>) { @saved.set(Saved { setup: @setup, moves }) }
 
 pub fn can_play(unit: Unit) -> Bool { @now.allows(unit) }
 
@@ -18,7 +32,7 @@ pub fn play(unit: Unit) {
   // Otherwise a double click would insert a unit for one player, and pull it for the other.
   is_repeat = settle.running and @current.moves.last() == unit
   if is_repeat or not can_play(unit) { return }
-  @moves.push(unit)
+  save_moves(@current.moves + [unit])
   settle()
 }
 
@@ -27,3 +41,8 @@ action settle() {
 
   await sleep(500ms)
 }
+
+live moves_after_undo = @current.before_last_move_by(@now.mover.rival())
+pub live can_undo = @moves_after_undo is not none
+
+pub fn undo() { save_moves(@moves_after_undo else return) }

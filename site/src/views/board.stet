@@ -4,11 +4,21 @@ import ../paint/scene { Scene }
 import ../shape/flat
 import ../shape/solid
 import ../shape/space { Spot }
+import ../state/attention
 import ../state/camera
 import ../state/session
 import ./picture { Picture }
 
-live shown = Scene { position: session.now, papers: session.papers }
+live can_play = attention.inspected is some(unit) and session.can_play(unit)
+live is_clickable = @can_play and attention.hovered is not none
+
+live shown = Scene {
+  position: session.now,
+  papers: session.papers,
+  outlined: if attention.inspected is some(unit) { [unit] } else { [] },
+  preview: if @can_play { attention.inspected } else { none },
+  last_move: session.current.moves.last(),
+}
 
 fn spot_of(event: PointerEvent) -> Spot {
   Spot { x: 2.0 * event.x / event.width - 1.0, y: 2.0 * event.y / event.height - 1.0 }
@@ -17,6 +27,20 @@ fn spot_of(event: PointerEvent) -> Spot {
 // The roll that keeps the near side of the ball under a pointer that moves this far.
 fn roll_for(x: F64, y: F64, event: PointerEvent) -> Spot {
   Spot { x, y } * (2.0 / event.width / solid.scale)
+}
+
+fn press_key(event: KeyEvent) {
+  if event.alt or event.ctrl or event.meta { return }
+  match event.key {
+    "ArrowLeft" => attention.step(Spot { x: -1.0 })
+    "ArrowRight" => attention.step(Spot { x: 1.0 })
+    "ArrowUp" => attention.step(Spot { y: -1.0 })
+    "ArrowDown" => attention.step(Spot { y: 1.0 })
+    "Enter" | " " => if not event.repeat { attention.play_inspected() }
+    else => return
+  }
+
+  event.prevent_default()
 }
 
 pub view Ball() {
@@ -31,14 +55,16 @@ pub view Ball() {
   }
 
   fn move(event: PointerEvent) {
+    if @pointers.count() == 0 and not event.touch { attention.hover(:over_ball(spot_of(event))) }
     motion = @pointers.move(event) else return
+    attention.hover(:away)
     @flick.add(motion, event.time_stamp)
     camera.roll(roll_for(motion.dx, motion.dy, event))
   }
 
   fn lift(event: PointerEvent) {
     if @pointers.lift(event) {
-      session.play(solid.unit_at(camera.pose, spot_of(event)) else return)
+      attention.tap(solid.unit_at(camera.pose, spot_of(event)) else return, event.touch)
     } else if @flick.speed(event.time_stamp) is some((x, y)) {
       camera.coast(roll_for(x, y, event))
     }
@@ -46,9 +72,14 @@ pub view Ball() {
 
   <Picture
     id="ball"
+    class="floating"
     scene={Scene { ..@shown, pose: camera.pose }}
     pixels={1400}
-    aria-label="The ball"
+    class.clickable={@is_clickable}
+    tabindex="0"
+    aria-label="The ball. The arrow keys go from unit to unit, and Enter plays."
+    on.keydown={press_key(event)}
+    on.pointerleave={attention.hover(:away)}
     on.pointerdown={press(event)}
     on.pointermove={move(event)}
     on.pointerup={lift(event)}
@@ -57,10 +88,13 @@ pub view Ball() {
 }
 
 pub view FlatMap() {
+  // Not every browser's click says whether a finger made it, so this is noted at the press.
+  var is_finger = false
+
   fn choose(event: PointerEvent) {
     unit = flat.unit_at(spot_of(event)) else return
     camera.face(solid.middle(unit))
-    session.play(unit)
+    attention.tap(unit, @is_finger)
   }
 
   <Picture
@@ -69,6 +103,10 @@ pub view FlatMap() {
     form={:flat}
     pixels={760}
     aria-label="A flat map of all thirty units"
+    class.clickable={@is_clickable}
+    on.pointerdown={@is_finger = event.touch}
+    on.pointermove={if not event.touch { attention.hover(:over_map(spot_of(event))) }}
+    on.pointerleave={attention.hover(:away)}
     on.click={choose(event)}
   />
 }

@@ -1,0 +1,44 @@
+// Which unit the person is looking at.
+import ../rules/ball { Unit }
+import ../shape/flat
+import ../shape/solid
+import ../shape/space { Spot }
+import ./camera
+import ./session
+
+pub type Pointer = away | over_ball(Spot) | over_map(Spot)
+
+var pointer = Pointer.away
+var selected: Unit? = none
+
+// This follows the pose, so it stays right when the ball turns under a pointer that's at rest.
+pub live hovered: Unit? = match @pointer {
+  :away => none
+  :over_ball(spot) => solid.unit_at(camera.pose, spot)
+  :over_map(spot) => flat.unit_at(spot)
+}
+
+pub live inspected = if @hovered is none { @selected } else { @hovered }
+
+pub fn clear() { (@pointer, @selected) = (:away, none) }
+
+pub fn hover(place: Pointer) { @pointer = place }
+
+// A finger can't hover, so its first tap only inspects a unit.
+pub fn tap(unit: Unit, is_finger: Bool) {
+  if not is_finger or @selected == unit { session.play(unit) }
+  @selected = unit
+}
+
+pub fn bring_round(unit: Unit) {
+  @pointer = :away
+  @selected = unit
+  camera.face(solid.middle(unit))
+}
+
+pub fn step(direction: Spot) {
+  from = @selected else solid.unit_toward(camera.pose.front)
+  bring_round(solid.unit_beside(camera.pose, from, direction))
+}
+
+pub fn play_inspected() { session.play(@inspected else return) }

@@ -1,0 +1,58 @@
+import test_tabs { css, open_blank_tab, open_tab }
+import ../driver { headline, open_game, painted }
+
+with test_tabs
+
+test "a game outlasts a reload, and Undo takes it back a move at a time" {
+  tab = open_game()
+  expect tab.is_disabled("Undo")
+  driver.play(tab, "AB KL KL")
+  tab.reload()
+  expect (painted(tab, :coral), painted(tab, :indigo)) == ("AB", "")
+  tab.click("Undo")
+  expect (painted(tab, :coral), painted(tab, :indigo)) == ("AB", "KL")
+  expect tab.texts(css(".pulls")) == ["3 pulls left", "3 pulls left"]
+}
+
+test "a new game's choices change nothing until it's started" {
+  tab = open_game()
+  driver.play(tab, "AB")
+  for (button, expected) in [
+    ("Back to your game", "Indigo to play"), ("Start over", "Rose to play"),
+  ] {
+    tab.click("New game")
+    tab.click("Rose & Pine")
+    tab.click(button)
+    expect headline(tab) == expected
+  }
+}
+
+test "two tabs play one game" {
+  tab = open_game()
+  other = open_tab("/")
+  driver.play(tab, "AB")
+  driver.play(other, "KL")
+  expect (painted(tab, :coral), painted(tab, :indigo)) == ("AB", "KL")
+}
+
+test "a save that pulls a locked unit is cut off there, and play goes on" {
+  tab = open_blank_tab()
+  tab.store(:local, "game", `{"setup":{},"moves":[0,1,6,0,29]}`)
+  tab.visit("/")
+  driver.play(tab, "GH")
+  expect (painted(tab, :coral), painted(tab, :indigo)) == ("AB BF", "AC GH")
+}
+
+test "a save that can't be read leads to the welcome screen" {
+  tab = open_blank_tab()
+  tab.store(:local, "game", `{"setup":{},"moves":[30]}`)
+  tab.visit("/")
+  expect tab.is_visible("Start folding")
+}
+
+test "the game can be played when nothing can be saved" {
+  tab = open_game()
+  tab.set_storage_full(true)
+  driver.play(tab, "AB KL")
+  expect (painted(tab, :coral), painted(tab, :indigo)) == ("AB", "KL")
+}

@@ -1,0 +1,15 @@
+.inspector { grid-template-rows: auto 1fr; min-height: 13.25rem }
+
+select { width: 100%; font-weight: 600 }
+
+.prospects { color: var(--soft-ink) }
+.tallies { display: flex; justify-content: space-between }
+.tally { display: flex; align-items: center; gap: 0.45rem }
+
+.tally i {
+  width: 0.7rem;
+  height: 0.7rem;
+  rotate: 45deg;
+  border: 1px solid var(--paper, #b7a78d);
+  background: var(--paper, transparent);
+}

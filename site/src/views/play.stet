@@ -1,0 +1,29 @@
+// The screen on which a game is played.
+import icons { Icon }
+import ../state/camera
+import ../state/session
+import ./board
+import ./inspector { Inspector }
+import ./scores { Scores }
+
+pub view Play() {
+  <main class="play">
+    <Scores/>
+    <div class="stage">
+      <board.Ball/>
+      <div class="tools">
+        <button on.click={camera.turn_over()}><Icon name={icons.rotate_3d}/>"Turn over"</button>
+        <button disabled={not session.can_undo} on.click={session.undo()}>
+          <Icon name={icons.undo_2}/>"Undo"
+        </button>
+      </div>
+    </div>
+    <section class="survey" aria-label="Both sides">
+      <figure>
+        <board.FlatMap/>
+        <figcaption>"The whole ball, pressed flat. Point L is the rim."</figcaption>
+      </figure>
+      <Inspector/>
+    </section>
+  </main>
+}
