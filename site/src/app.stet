@@ -1,9 +1,12 @@
 // A game for two, played by slotting paper units into a ball.
+import site
 import ./state/attention
 import ./state/camera
 import ./state/session { Setup }
 import ./views/play { Play }
 import ./views/welcome { Welcome }
+
+const config = site.Config { base: "./", wasm: ["site/src/search/search"] }
 
 type Screen = welcome | play
 

@@ -1,5 +1,5 @@
 // Steps and questions that the page tests share.
-import test_tabs { BrowserTab, TestColor, css, open_tab, wait }
+import test_tabs { BrowserTab, TestColor, css, open_blank_tab, open_tab, wait }
 import ./rules/ball
 import ./rules/examples
 import ./shape/flat
@@ -10,12 +10,25 @@ import ./state/camera
 pub const the_ball = css("#ball")
 pub const the_map = css("#map")
 
-pub fn open_game() -> BrowserTab {
+pub fn open_game(against: Str = "A friend on this screen") -> BrowserTab {
   tab = open_tab("/")
   tab.set_frame_rate(10)
+  tab.click(against)
   tab.click("Start folding")
   tab
 }
+
+// Opens a saved game between two friends, which is quicker than playing up to it.
+pub fn resume_game(moves: Str, browser: Str = "tab") -> BrowserTab {
+  tab = open_blank_tab(browser: browser)
+  numbers = examples.units(moves).map(unit => "{unit}").join(",")
+  tab.store(:local, "game", `{"setup":{"opponent":"friend"},"moves":[` + numbers + "]}")
+  tab.visit("/")
+  tab.set_frame_rate(10)
+  tab
+}
+
+pub fn report(tab: BrowserTab) -> Text { tab.texts(css(".news p")).join("") }
 
 pub fn headline(tab: BrowserTab) -> Text { tab.texts(css(".news h2")).join("") }
 

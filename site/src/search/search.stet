@@ -22,7 +22,7 @@ pub data Evaluation {
   copies_recognized: Int = 0,
 }
 
-pub fn evaluate(start: Position, effort: Effort) -> Evaluation {
+export fn evaluate(start: Position, effort: Effort) -> Evaluation {
   deepen(turning.standard(start), effort)
 }
 

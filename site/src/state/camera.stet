@@ -5,21 +5,32 @@ import ../shape/space { Pose, Spot, Vector }
 pub const opening_pose = Pose {}.rolled(Spot { x: -0.12, y: -0.14 })
 
 pub var pose = opening_pose
+var is_held = false
 
 // A hand on the ball overrules whatever it was doing.
-pub fn hold() { glide.stop() }
+pub fn hold() {
+  glide.stop()
+  @is_held = true
+}
+
+pub fn let_go() { @is_held = false }
 
 pub fn roll(by: Spot) {
-  hold()
+  glide.stop()
   @pose = @pose.rolled(by)
 }
 
 pub fn reset() {
-  hold()
-  @pose = opening_pose
+  glide.stop()
+  (@pose, @is_held) = (opening_pose, false)
 }
 
 pub fn face(place: Vector) { glide(@pose.roll_to(place)) }
+
+// Brings a place into view, unless it's easy to see already or someone is holding the ball.
+pub fn point_out(place: Vector) {
+  if not @is_held and @pose.see(place).z < 0.6 { face(place) }
+}
 
 pub fn turn_over() { glide(Spot { x: math.pi }) }
 

@@ -5,8 +5,10 @@ import ../paint/paper { Papers }
 import ../rules/ball { Unit }
 import ../rules/game { Game }
 import ../rules/position { Player }
+import ../search/opponent { Opponent }
 
-pub data Setup { papers: Papers = :sunset }
+// `seat` is the side that the person takes against the computer.
+pub data Setup { papers: Papers = :sunset, opponent: Opponent = :boat, seat: Player = :first }
 pub Setup is Json
 
 data Saved { setup: Setup? = none, moves: List<Unit> = [] }
@@ -19,14 +21,22 @@ pub live setup = @saved.value.setup else Setup {}
 pub live papers = @setup.papers
 pub live current = Game(@saved.value.moves)
 pub live now = @current.now
+pub live is_computers_turn = is_solo(@now.mover.rival()) and not @now.is_complete()
+
+// Whether this player is a person who's facing the computer.
+pub fn is_solo(player: Player) -> Bool { @setup.opponent != :friend and player == @setup.seat }
 
 pub fn name_of(player: Player) -> Str { @papers.of_player(player).title }
 
 pub fn start(chosen: Setup) { @saved.set(Saved { setup: chosen }) }
 
-fn save_moves(moves: List<Unit>) { @saved.set(Saved { setup: @setup, moves }) }
+// If another tab has just changed the game, its change stands.
+fn save_moves(moves: List<Unit>) {
+  seen = @saved.value
+  @saved.change(latest => if latest == seen { latest.moves = copy moves })
+}
 
-pub fn can_play(unit: Unit) -> Bool { @now.allows(unit) }
+pub fn can_play(unit: Unit) -> Bool { not @is_computers_turn and @now.allows(unit) }
 
 pub fn play(unit: Unit) {
   // Otherwise a double click would insert a unit for one player, and pull it for the other.
@@ -36,13 +46,16 @@ pub fn play(unit: Unit) {
   settle()
 }
 
+pub fn play_for_computer(unit: Unit) { save_moves(@current.moves + [unit]) }
+
 action settle() {
   restart if running
 
   await sleep(500ms)
 }
 
-live moves_after_undo = @current.before_last_move_by(@now.mover.rival())
+live undoer = if @setup.opponent == :friend { @now.mover.rival() } else { @setup.seat }
+live moves_after_undo = @current.before_last_move_by(@undoer)
 pub live can_undo = @moves_after_undo is not none
 
 pub fn undo() { save_moves(@moves_after_undo else return) }

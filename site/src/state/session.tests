@@ -37,7 +37,7 @@ test "two tabs play one game" {
 
 test "a save that pulls a locked unit is cut off there, and play goes on" {
   tab = open_blank_tab()
-  tab.store(:local, "game", `{"setup":{},"moves":[0,1,6,0,29]}`)
+  tab.store(:local, "game", `{"setup":{"opponent":"friend"},"moves":[0,1,6,0,29]}`)
   tab.visit("/")
   driver.play(tab, "GH")
   expect (painted(tab, :coral), painted(tab, :indigo)) == ("AB BF", "AC GH")

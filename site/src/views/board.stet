@@ -63,6 +63,7 @@ pub view Ball() {
   }
 
   fn lift(event: PointerEvent) {
+    camera.let_go()
     if @pointers.lift(event) {
       attention.tap(solid.unit_at(camera.pose, spot_of(event)) else return, event.touch)
     } else if @flick.speed(event.time_stamp) is some((x, y)) {
@@ -83,18 +84,21 @@ pub view Ball() {
     on.pointerdown={press(event)}
     on.pointermove={move(event)}
     on.pointerup={lift(event)}
-    on.pointercancel={@pointers.cancel(event)}
+    on.pointercancel={
+      @pointers.cancel(event)
+      camera.let_go()
+    }
   />
 }
 
 pub view FlatMap() {
-  // Not every browser's click says whether a finger made it, so this is noted at the press.
-  var is_finger = false
+  var pointers = gestures.Pointers()
 
-  fn choose(event: PointerEvent) {
+  fn lift(event: PointerEvent) {
+    if not @pointers.lift(event) { return }
     unit = flat.unit_at(spot_of(event)) else return
     camera.face(solid.middle(unit))
-    attention.tap(unit, @is_finger)
+    attention.tap(unit, event.touch)
   }
 
   <Picture
@@ -104,9 +108,13 @@ pub view FlatMap() {
     pixels={760}
     aria-label="A flat map of all thirty units"
     class.clickable={@is_clickable}
-    on.pointerdown={@is_finger = event.touch}
-    on.pointermove={if not event.touch { attention.hover(:over_map(spot_of(event))) }}
+    on.pointerdown={if event.button == 0 { @pointers.press(event) }}
+    on.pointermove={
+      _ = @pointers.move(event)
+      if not event.touch { attention.hover(:over_map(spot_of(event))) }
+    }
     on.pointerleave={attention.hover(:away)}
-    on.click={choose(event)}
+    on.pointerup={lift(event)}
+    on.pointercancel={@pointers.cancel(event)}
   />
 }

@@ -22,8 +22,8 @@ test "each forbidden move is given its reason" {
     ("AB AB AB", "Barred for this turn"),
     ("AB AB KL KL AB AB KL KL", "No pulls left"),
   )
-  tab = open_game()
-  play(tab, moves)
+  tab = driver.resume_game(moves[..moves.size - 2])
+  play(tab, moves[moves.size - 2..])
   expect tab.is_disabled(reason)
 }
 

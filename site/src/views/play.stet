@@ -1,12 +1,20 @@
 // The screen on which a game is played.
 import icons { Icon }
 import ../state/camera
+import ../state/computer
 import ../state/session
 import ./board
 import ./inspector { Inspector }
 import ./scores { Scores }
 
 pub view Play() {
+  task answer {
+    run while session.is_computers_turn
+    restart on session.current, session.setup
+
+    await computer.take_turn()
+  }
+
   <main class="play">
     <Scores/>
     <div class="stage">

@@ -1,6 +1,7 @@
 .scores { grid-area: scores; display: grid; gap: 0.75rem }
 
 .news h2 { font-size: 1.6rem }
+.news p { min-height: 3lh; color: var(--soft-ink) }
 
 .player {
   display: grid;
@@ -36,6 +37,7 @@ h3 { font-size: 1.2rem }
 @media (max-width: 66rem) {
   .scores { grid-template-columns: 1fr 1fr; gap: 0.5rem }
   .news { grid-column: 1 / 3 }
+  .news p { min-height: 2lh }
   .player { padding: 0.5rem 0.65rem }
   .total { grid-area: 1 / 2; font-size: 1.8rem }
   .pulls { grid-column: 1 / 3 }

@@ -2,19 +2,15 @@
 import icons { Icon }
 import ../rules/ball
 import ../rules/position { Player }
+import ../state/news
 import ../state/session
-
-fn headline() -> Text {
-  match session.current.outcome() {
-    none => "{session.name_of(session.now.mover)} to play"
-    some(:drawn) => "A draw, six all"
-    some(:won(player)) => "{session.name_of(player)} wins, {session.now.score(player)} to {session.now.score(player.rival())}"
-  }
-}
 
 pub view Scores() {
   <section class="scores" aria-label="Score">
-    <div class="news" role="status"><h2>{headline()}</h2></div>
+    <div class="news" role="status">
+      <h2>{news.headline()}</h2>
+      <p>{news.last_move()}</p>
+    </div>
     for player in Player.all { <Side player={player}/> }
   </section>
 }
@@ -24,7 +20,7 @@ view Side(player: Player) {
   live pulls = @now.pulls_left(player)
 
   <div class="player {player.name}" class.to-move={@now.mover == player and not @now.is_complete()}>
-    <h3>{session.name_of(player)}</h3>
+    <h3>{news.who(player)}</h3>
     <p class="total">"{@now.score(player)}"</p>
     <p class="pulls">
       for pull in 0..position.pulls_each {

@@ -1,8 +1,11 @@
 // The screen that introduces the game and sets up a new one.
-import ../paint/paper { Papers }
+import icons { Icon }
+import ../paint/paper { Paper, Papers }
 import ../paint/scene { Scene }
 import ../rules/ball
 import ../rules/game { Game }
+import ../rules/position { Player }
+import ../search/opponent { Opponent }
 import ../shape/space { Spot }
 import ../state/camera
 import ../state/session { Setup }
@@ -21,19 +24,7 @@ pub view Welcome(on.start: Setup, on.resume) {
         "three of your color claim a point. Pull out a rival’s unit while it’s loose, because "
         "once two flaps are tucked in, it’s there for good."
       </p>
-      <fieldset>
-        <legend>"Papers"</legend>
-        for papers in Papers.all {
-          <Choice is_chosen={@draft.papers == papers} on.click={@draft.papers = papers}>
-            <span
-              class="swatch"
-              style.--first={papers.first.css}
-              style.--second={papers.second.css}
-            ></span>
-            "{papers.first.title} & {papers.second.title}"
-          </Choice>
-        }
-      </fieldset>
+      <Choices draft={edit @draft}/>
       <div class="row">
         <button class="primary">
           if @is_under_way { "Start over" } else { "Start folding" }
@@ -44,6 +35,46 @@ pub view Welcome(on.start: Setup, on.resume) {
       </div>
     </form>
   </main>
+}
+
+view Choices(edit draft: Setup) {
+  <fieldset class="opponents">
+    <legend>"Play against"</legend>
+    for opponent in Opponent.all {
+      <Choice is_chosen={@draft.opponent == opponent} on.click={@draft.opponent = opponent}>
+        match opponent {
+          :boat => <Icon name={icons.sailboat}/>
+          :crane => <Icon name={icons.origami}/>
+          :dragon => <Icon name={icons.flame}/>
+          :friend => <Icon name={icons.users}/>
+        }
+        "{opponent.title} "
+        <small>{opponent.manner}</small>
+      </Choice>
+    }
+  </fieldset>
+  <fieldset>
+    <legend>"Papers"</legend>
+    for papers in Papers.all {
+      <Choice is_chosen={@draft.papers == papers} on.click={@draft.papers = papers}>
+        <Swatch one={papers.first} other={papers.second}/>
+        "{papers.first.title} & {papers.second.title}"
+      </Choice>
+    }
+  </fieldset>
+  <fieldset disabled={@draft.opponent == :friend}>
+    <legend>"Your side"</legend>
+    for seat in Player.all {
+      <Choice is_chosen={@draft.seat == seat} on.click={@draft.seat = seat}>
+        <Swatch one={@draft.papers.of_player(seat)} other={@draft.papers.of_player(seat)}/>
+        "Go {seat.name}"
+      </Choice>
+    }
+  </fieldset>
+}
+
+view Swatch(one: Paper, other: Paper) {
+  <span class="swatch" style.--first={one.css} style.--second={other.css}></span>
 }
 
 view Choice(is_chosen: Bool, children: view(), ...button) {

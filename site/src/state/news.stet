@@ -1,0 +1,59 @@
+// The game in words.
+import ../rules/ball
+import ../rules/game { Game }
+import ../rules/position { Player, Position }
+import ./session
+
+// Against the computer the players are "You" and its name. Two friends go by their papers.
+pub fn who(player: Player) -> Text {
+  if session.setup.opponent == :friend { return session.name_of(player) }
+  if player == session.setup.seat { "You" } else { session.setup.opponent.title }
+}
+
+pub fn headline() -> Text {
+  now = session.now
+  match session.current.outcome() {
+    none if session.is_computers_turn => "{who(now.mover)} is thinking…"
+    none if session.is_solo(now.mover) => "Your turn"
+    none => "{who(now.mover)} to play"
+    some(:drawn) => "A draw, six all"
+    some(:won(player)) => {
+      verb = if session.is_solo(player) { "win" } else { "wins" }
+      "{who(player)} {verb}, {now.score(player)} to {now.score(player.rival())}"
+    }
+  }
+}
+
+pub fn last_move() -> Text {
+  moves = session.current.moves
+  move =
+    moves.last() else return "Drag the ball to turn it, and choose any diamond to insert a unit."
+  before = Game(moves[..moves.size - 1]).now
+  verb = if before.ruling(move) == :pull { "pulled out" } else { "inserted" }
+  effects = effects_of(before, session.now)
+  ending = if effects.is_empty() { "" } else { ", which {listed(effects)}" }
+  "{who(before.mover)} {verb} {ball.unit_name(move)}{ending}."
+}
+
+fn effects_of(before: Position, after: Position) -> List<Text> {
+  locked = ball.units.filter(
+    unit => after.slots[unit] is :locked(_) and after.slots[unit] != before.slots[unit]
+  )
+  changed = ball.points.filter(point => after.claimant(point) != before.claimant(point))
+  var effects = List<Text>()
+  if not locked.is_empty() { effects.push("locked {listed(locked.map(ball.unit_name))}") }
+  if not changed.is_empty() {
+    verb = if after.claimant(changed[0]) is none { "freed" } else { "claimed" }
+    noun = if changed.size == 1 { "point" } else { "points" }
+    effects.push("{verb} {noun} {listed(changed.map(ball.point_name))}")
+  }
+
+  effects
+}
+
+pub fn listed(items: [Text]) -> Text {
+  if items.size <= 2 { return items.join(" and ") }
+  "{items[..items.size - 1].join(", ")} and {items[items.size - 1]}"
+}
+
+expect listed(["AB", "AC", "BC"]) == "AB, AC and BC"
