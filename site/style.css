@@ -11,10 +11,10 @@
   --gold: #ffd24d;
 }
 
-body { background: var(--desk) }
+html, body { background: var(--desk) }
 h1, h2, h3, p { margin: 0 }
 h2, h3 { font-family: var(--font-heading) }
-button:where(:not(.primary)) { background: var(--sheet); border-color: var(--rule) }
+button:where(:not(.primary)) { background: var(--sheet); border: 1px solid var(--rule) }
 button:where(:not(.primary):enabled:hover) { border-color: var(--soft-ink) }
 canvas { display: block; width: 100%; height: auto }
 
@@ -64,6 +64,7 @@ canvas.clickable, #ball.clickable { cursor: pointer }
   box-shadow: 0 0 0 1px var(--rule);
 }
 
+.advice { grid-area: advice }
 .survey { grid-area: survey; display: grid; gap: 0.75rem }
 figure { margin: 0 }
 figcaption { margin-top: 0.25rem; color: var(--soft-ink); font-size: 0.8rem; text-align: center }

@@ -1,4 +1,4 @@
-.inspector { grid-template-rows: auto 1fr; min-height: 13.25rem }
+.inspector { grid-template-rows: auto 1fr; min-height: 12.75rem }
 
 select { width: 100%; font-weight: 600 }
 

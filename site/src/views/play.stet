@@ -1,10 +1,12 @@
 // The screen on which a game is played.
 import icons { Icon }
+import ../state/advice
 import ../state/camera
 import ../state/computer
 import ../state/session
 import ./board
 import ./inspector { Inspector }
+import ./lookahead { Lookahead }
 import ./scores { Scores }
 
 pub view Play() {
@@ -24,6 +26,9 @@ pub view Play() {
         <button disabled={not session.can_undo} on.click={session.undo()}>
           <Icon name={icons.undo_2}/>"Undo"
         </button>
+        <button disabled={not advice.can_ask} aria-busy={advice.ask.running} on.click={advice.ask()}>
+          <Icon name={icons.lightbulb}/>"Hint"
+        </button>
       </div>
     </div>
     <section class="survey" aria-label="Both sides">
@@ -33,5 +38,6 @@ pub view Play() {
       </figure>
       <Inspector/>
     </section>
+    if not session.now.is_complete() { <Lookahead/> }
   </main>
 }

@@ -19,6 +19,7 @@
 .player.to-move { box-shadow: 0 0 0 2px var(--paper), 0 0.4rem 1rem -0.4rem var(--paper) }
 
 h3 { font-size: 1.2rem }
+small { color: var(--soft-ink); font: 0.85rem var(--font-sans) }
 
 .total {
   grid-area: 1 / 2 / 3;

@@ -20,7 +20,10 @@ view Side(player: Player) {
   live pulls = @now.pulls_left(player)
 
   <div class="player {player.name}" class.to-move={@now.mover == player and not @now.is_complete()}>
-    <h3>{news.who(player)}</h3>
+    <h3>
+      {news.who(player)}
+      if session.setup.opponent != :friend { <small>" {session.name_of(player)}"</small> }
+    </h3>
     <p class="total">"{@now.score(player)}"</p>
     <p class="pulls">
       for pull in 0..position.pulls_each {

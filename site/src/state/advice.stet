@@ -1,0 +1,26 @@
+// Hints, from the deepest search that the page makes.
+import ../rules/ball { Unit }
+import ../rules/position { Position }
+import ../search/opponent
+import ../search/search { Evaluation }
+import ./attention
+import ./computer
+import ./session
+
+pub data Hint { asked_at: Position, found: Evaluation, moves: List<Unit> }
+
+var latest: Hint? = none
+
+// A hint is only shown beside the position that it's about.
+pub live hint: Hint? = if @latest?.asked_at == session.now { @latest } else { none }
+pub live can_ask = not session.is_computers_turn and not session.now.is_complete()
+
+pub action ask() {
+  restart if running
+
+  if not @can_ask { return }
+  asked_at = session.now
+  found = await computer.think(asked_at, opponent.best_effort)
+  @latest = Hint { asked_at, moves: found.good_moves(asked_at), found }
+  if @hint is some(hint) { attention.bring_round(hint.moves[0]) }
+}

@@ -1,0 +1,53 @@
+import test_tabs { BrowserTab, css, wait }
+import ../driver { open_game, resume_game }
+import ../rules/examples
+
+with test_tabs
+
+fn ask(tab: BrowserTab) {
+  tab.click("Hint")
+  wait(1s)
+}
+
+test "the panel counts moves, and turned copies as one" {
+  tab = open_game()
+  expect tab.is_visible("There are 30 moves, but turn the ball and they’re all the same.")
+  driver.play(tab, "AB")
+  expect tab.is_visible("There are 30 moves, but turn the ball and only 16 differ.")
+  driver.play(tab, "AC")
+  expect tab.is_visible("There are 29 moves, and no two are turned copies.")
+}
+
+test "two games that differ by a turn show the same evaluation" {
+  set_time_limit(120s)
+
+  // The second is the first, moved from point A to point L.
+  (one, other) = (resume_game("AB AC AD"), resume_game("KL JL IL", browser: "other"))
+  ask(one)
+  ask(other)
+  expect one.count(css(".verdict, dd")) == 4
+  expect one.texts(css(".verdict, dd")) == other.texts(css(".verdict, dd"))
+}
+
+test "near the end a hint knows the result, and it goes with its position" {
+  // Both sides spend their pulls, and then all but HL and KL are filled. Coral
+  // has seven points, and KL would be its third unit at K.
+  no_pulls = "KL KL JL JL IL IL AB KL KL JL JL IL IL"
+  tab = resume_game(no_pulls + " " + examples.seven_to_five[3..28 * 3])
+  ask(tab)
+  expect tab.texts(css(".suggestion, .verdict"))
+    == ["Try KL.", "With best play, Coral wins 8 to 4."]
+  expect tab.texts(css("dd")) == ["2", "6", "0"]
+  tab.click("Insert KL")
+  expect tab.count(css(".verdict")) == 0
+  ask(tab)
+  expect tab.texts(css(".suggestion, .verdict"))
+    == ["Try HL.", "With best play, Coral wins 8 to 4."]
+}
+
+test "a hint that arrives after the next move isn't shown" {
+  tab = open_game()
+  tab.click("Hint")
+  driver.play(tab, "GH")
+  expect tab.count(css(".verdict")) == 0 and tab.value("Unit to inspect") == "GH"
+}
