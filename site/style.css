@@ -64,6 +64,7 @@ canvas.clickable, #ball.clickable { cursor: pointer }
   box-shadow: 0 0 0 1px var(--rule);
 }
 
+.slip h3 { font-size: 1.1rem }
 .advice { grid-area: advice }
 .survey { grid-area: survey; display: grid; gap: 0.75rem }
 figure { margin: 0 }
@@ -88,4 +89,9 @@ figcaption { margin-top: 0.25rem; color: var(--soft-ink); font-size: 0.8rem; tex
   .stage { max-width: 34rem }
   .survey { grid-template-columns: repeat(auto-fit, minmax(17rem, 1fr)); align-items: center }
   .survey figure { order: 1 }
+}
+
+@media print {
+  html, body { background: none }
+  .masthead button { display: none }
 }

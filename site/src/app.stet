@@ -3,15 +3,21 @@ import site
 import ./state/attention
 import ./state/camera
 import ./state/session { Setup }
+import ./views/diagram { Diagram }
 import ./views/play { Play }
 import ./views/welcome { Welcome }
 
 const config = site.Config { base: "./", wasm: ["site/src/search/search"] }
 
-type Screen = welcome | play
+type Screen = welcome | play | diagram
 
 var chosen_screen = Screen.play
-live screen = if session.has_started { @chosen_screen } else { Screen.welcome }
+
+live screen = match @chosen_screen {
+  _ if not session.has_started => Screen.welcome
+  :diagram if not session.now.is_complete() => Screen.play
+  else => @chosen_screen
+}
 
 fn show(next: Screen) {
   @chosen_screen = next
@@ -34,7 +40,8 @@ view Page() {
     if @screen != :welcome { <Masthead/> }
     match @screen {
       :welcome => <Welcome on.start={start(value)} on.resume={show(:play)}/>
-      :play => <Play/>
+      :play => <Play on.fold={show(:diagram)}/>
+      :diagram => <Diagram on.back={show(:play)}/>
     }
   </div>
 }

@@ -21,6 +21,9 @@ pub fn paint(pen: Pen, scene: Scene) {
   for unit in scene.outlined { paint_highlight(pen, scene, unit) }
   if scene.last_move is some(unit) { paint_last_move(pen, scene, unit) }
   paint_badges(pen, scene)
+  for unit in scene.numbered {
+    marks.paint_number(pen, scene, unit, center_of(scene, unit), 0.1)
+  }
 }
 
 // The outline shows faintly where the unit is out of sight, so that it's easy to find.
@@ -36,8 +39,7 @@ fn paint_highlight(pen: Pen, scene: Scene, unit: Unit) {
 }
 
 fn paint_last_move(pen: Pen, scene: Scene, unit: Unit) {
-  [facet, _] = solid.facets_of(unit)
-  center = solid.project(scene.pose, facet.foot.toward(facet.toe, 0.5))
+  center = center_of(scene, unit)
   if solid.unit_at(scene.pose, center) == unit {
     marks.paint_last_move(pen, scene, unit, center, 0.022)
   }
@@ -55,6 +57,11 @@ fn paint_badges(pen: Pen, scene: Scene) {
 
 fn outline(scene: Scene, corners: [Vector]) -> List<Spot> {
   corners.map(corner => solid.project(scene.pose, corner))
+}
+
+fn center_of(scene: Scene, unit: Unit) -> Spot {
+  [facet, _] = solid.facets_of(unit)
+  solid.project(scene.pose, facet.foot.toward(facet.toe, 0.5))
 }
 
 fn lit(scene: Scene, facet: Facet, color: Color) -> Color {

@@ -17,7 +17,13 @@ pub fn paint(pen: Pen, scene: Scene) {
     color = scene.unit_color(facet.holder) else continue
     pen.polygon(flat.outline(facet.flap()))
     pen.fill(color.css())
-    pen.stroke(ink.css(opacity: 0.3), 0.004)
+    pen.stroke(white.css(opacity: 0.3), 0.004)
+  }
+
+  for unit in ball.units {
+    if not scene.position.slots[unit].is_filled() { continue }
+    pen.polygon(flat.outline(solid.diamond(unit)))
+    pen.stroke(white.css(), 0.011)
   }
 
   paint_marks(pen, scene)
@@ -31,6 +37,10 @@ fn paint_marks(pen: Pen, scene: Scene) {
 
   if scene.last_move is some(unit) {
     marks.paint_last_move(pen, scene, unit, flat.project(solid.middle(unit)), 0.028)
+  }
+
+  for unit in scene.numbered {
+    marks.paint_number(pen, scene, unit, flat.project(solid.middle(unit)), 0.06)
   }
 
   for point in ball.points {

@@ -1,4 +1,5 @@
 // The signs that go on top of the paper.
+import ../rules/assembly
 import ../rules/ball { Point, Unit }
 import ../shape/space { Spot }
 import ./paper { ink, white }
@@ -40,4 +41,10 @@ pub fn paint_last_move(pen: Pen, scene: Scene, unit: Unit, center: Spot, size: F
     pen.circle(center, size)
     pen.stroke(white.css(), size * 0.6)
   }
+}
+
+pub fn paint_number(pen: Pen, scene: Scene, unit: Unit, center: Spot, size: F64) {
+  pen.circle(center, size * 0.75)
+  pen.fill((scene.unit_color(unit) else ink).shaded(0.25).css())
+  pen.write("{assembly.number_of(unit)}", center, size * 0.9, white.css())
 }

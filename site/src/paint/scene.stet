@@ -12,6 +12,8 @@ pub data Scene {
   // An empty slot to tint, as a taste of the mover's unit.
   preview: Unit? = none,
   last_move: Unit? = none,
+  // The units to label with their places in the order of assembly.
+  numbered: List<Unit> = [],
 }
 
 pub fn Scene.color_of(self, player: Player) -> Color { @papers.of_player(player).color() }

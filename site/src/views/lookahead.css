@@ -1,4 +1,3 @@
-h3 { font-size: 1.1rem }
 .choices { min-height: 2lh; color: var(--soft-ink) }
 .suggestion { font-weight: 700 }
 [role="status"]:empty { margin-top: -0.7rem }

@@ -9,7 +9,7 @@ import ./inspector { Inspector }
 import ./lookahead { Lookahead }
 import ./scores { Scores }
 
-pub view Play() {
+pub view Play(on.fold) {
   task answer {
     run while session.is_computers_turn
     restart on session.current, session.setup
@@ -26,7 +26,11 @@ pub view Play() {
         <button disabled={not session.can_undo} on.click={session.undo()}>
           <Icon name={icons.undo_2}/>"Undo"
         </button>
-        <button disabled={not advice.can_ask} aria-busy={advice.ask.running} on.click={advice.ask()}>
+        <button
+          disabled={not advice.can_ask}
+          aria-busy={advice.ask.running}
+          on.click={advice.ask()}
+        >
           <Icon name={icons.lightbulb}/>"Hint"
         </button>
       </div>
@@ -38,6 +42,14 @@ pub view Play() {
       </figure>
       <Inspector/>
     </section>
-    if not session.now.is_complete() { <Lookahead/> }
+    if session.now.is_complete() {
+      <section class="advice slip">
+        <h3>"The ball is finished"</h3>
+        <p>"Every flap is tucked. You can make the same one from thirty squares of paper."</p>
+        <button class="primary" on.click={on.fold()}>"See how to fold it"</button>
+      </section>
+    } else {
+      <Lookahead/>
+    }
   </main>
 }

@@ -1,0 +1,51 @@
+// An order in which to build the ball from real paper. The order of play won't do, since a game can
+// leave units hanging in the air.
+import ./ball { Unit }
+import ./position { Position }
+
+pub const units_a_stage = 5
+
+pub table Stage | title: Str            | unit_names: Str {
+  star          | "Make a star"         | "AB AC AD AE AF"
+  crown         | "Close five peaks"    | "BC CD DE EF BF"
+  belt          | "Start the belt"      | "BG CG CH DH DI"
+  buckle        | "Finish the belt"     | "EI EJ FJ FK BK"
+  rim           | "Draw it in"          | "GH HI IJ JK GK"
+  lid           | "Close the last star" | "GL HL IL JL KL"
+}
+
+pub fn Stage.units(self) -> List<Unit> {
+  @unit_names.words().list().map(name => ball.unit_named(name) else panic("no such unit"))
+}
+
+pub const order: List<Unit> = Stage.all.flat_map(stage => stage.units())
+
+pub fn number_of(unit: Unit) -> Int { 1 + (order.find(unit) else panic("every unit has a number")) }
+
+// The tucks to make as a unit goes in: its flaps go `into` some earlier units, and it takes flaps
+// `from` others.
+pub data Joins { into: List<Unit>, from: List<Unit> }
+
+pub fn joins_of(unit: Unit) -> Joins {
+  earlier = order[..number_of(unit) - 1]
+  Joins {
+    into: earlier.filter(other => ball.tucks_into(unit, other)),
+    from: earlier.filter(other => ball.tucks_into(other, unit)),
+  }
+}
+
+// As much of a finished ball as has been built by the end of a stage.
+pub fn built_by(stage: Stage, finished: Position) -> Position {
+  var built = finished
+  for unit in order[(Int(stage) + 1) * units_a_stage..] { built.slots[unit] = :open }
+  built
+}
+
+expect order.sorted() == ball.units
+expect Stage.all.all(stage => stage.units().size == units_a_stage)
+
+test "every unit after the first joins an earlier one, and all sixty flaps get tucked" {
+  tucks = order.map(joins_of).map(joins => joins.into.size + joins.from.size)
+  expect tucks[1..].all(count => count > 0)
+  expect tucks.sum() == 60
+}

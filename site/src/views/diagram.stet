@@ -1,0 +1,94 @@
+// A finished game, as a sheet of instructions for folding that very ball.
+import icons { Icon }
+import ../paint/scene { Scene }
+import ../rules/assembly { Stage }
+import ../rules/ball { Unit }
+import ../rules/position { Player }
+import ../shape/solid
+import ../shape/space { Pose, Vector }
+import ../state/news
+import ../state/session
+import ./picture { Picture }
+
+pub view Diagram(on.back) {
+  live chart = Scene { position: session.now, papers: session.papers, numbered: ball.units }
+
+  <main class="diagram">
+    <header>
+      <div class="stack">
+        <h2>"Fold this ball"</h2>
+        <p>
+          "{news.headline()}. Here’s that very ball as a 30-unit Sonobe model, which needs no glue. "
+          "Squares of 7.5 cm, or 3 inches, are a good size."
+        </p>
+        <ul class="supplies">
+          for player in Player.all {
+            count = session.now.slots.count(slot => slot.owner() == player)
+            <li class="{player.name}">"{count} {session.name_of(player)} squares"</li>
+          }
+        </ul>
+        <div class="row">
+          <button class="primary" on.click={Window.print()}>
+            <Icon name={icons.printer}/>"Print"
+          </button>
+          <button on.click={on.back()}>"Back to the ball"</button>
+        </div>
+      </div>
+      <figure>
+        <Picture
+          id="chart"
+          scene={@chart}
+          form={:flat}
+          pixels={900}
+          aria-label="A chart of the finished ball"
+        />
+        <figcaption>"Every unit in order, seen from outside. Point L is the rim."</figcaption>
+      </figure>
+    </header>
+    <div class="stages">
+      for stage in Stage.all { <Instructions stage={stage}/> }
+    </div>
+  </main>
+}
+
+fn scene_of(stage: Stage) -> Scene {
+  var center = Vector {}
+  for unit in stage.units() { center += solid.middle(unit) }
+  Scene {
+    position: assembly.built_by(stage, session.now),
+    papers: session.papers,
+    pose: Pose {}.facing(center),
+    numbered: stage.units(),
+  }
+}
+
+fn numbers(units: [Unit]) -> Text { news.listed(units.map(unit => "{assembly.number_of(unit)}")) }
+
+fn tucks_of(unit: Unit) -> Text {
+  joins = assembly.joins_of(unit)
+  var tucks = List<Text>()
+  if not joins.into.is_empty() { tucks.push("Tuck it into {numbers(joins.into)}.") }
+  if not joins.from.is_empty() { tucks.push("Tuck {numbers(joins.from)} into it.") }
+  if tucks.is_empty() { "Hold it with its pockets out." } else { tucks.join(" ") }
+}
+
+view Instructions(stage: Stage) {
+  <section>
+    <h3>{stage.title}</h3>
+    <Picture
+      class="progress"
+      scene={scene_of(stage)}
+      pixels={600}
+      aria-label="The ball after this stage"
+    />
+    <ol>
+      for unit in stage.units() {
+        owner = session.now.slots[unit].owner() else continue
+        <li class="{owner.name}">
+          <span class="tag">"{assembly.number_of(unit)}"</span>
+          <span><b>" {session.name_of(owner)}. "</b>{tucks_of(unit)}</span>
+        </li>
+      }
+    </ol>
+  </section>
+}
