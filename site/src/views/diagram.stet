@@ -8,6 +8,7 @@ import ../shape/solid
 import ../shape/space { Pose, Vector }
 import ../state/news
 import ../state/session
+import ./folding { Folding }
 import ./picture { Picture }
 
 pub view Diagram(on.back) {
@@ -45,6 +46,10 @@ pub view Diagram(on.back) {
         <figcaption>"Every unit in order, seen from outside. Point L is the rim."</figcaption>
       </figure>
     </header>
+    <section>
+      <h3>"Fold thirty units, all leaning the same way"</h3>
+      <Folding/>
+    </section>
     <div class="stages">
       for stage in Stage.all { <Instructions stage={stage}/> }
     </div>

@@ -15,6 +15,7 @@ fn open_diagram() -> BrowserTab {
 test "the diagram lists the paper to use and the tucks to make" {
   tab = open_diagram()
   expect tab.texts(css(".supplies li")) == ["15 Coral squares", "15 Indigo squares"]
+  expect tab.count(css(".folds svg")) == 5
   steps = tab.texts(css(".stages li"))
   expect steps.size == 30
   expect steps[..6] == [
