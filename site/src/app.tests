@@ -68,3 +68,13 @@ test "a locked unit can't be pulled" {
   expect painted(tab, :coral) == "AB BF"
   expect headline(tab) == "Indigo to play"
 }
+
+test "a pulled unit takes a moment to leave, unless the person prefers less motion" {
+  (is_reduced, at_first) = each((false, driver.Look.coral), (true, driver.Look.blank))
+  tab = driver.resume_game("AB")
+  tab.set_reduced_motion(is_reduced)
+  driver.click_at(tab, the_ball, on_ball("AB"))
+  expect look_at(tab, the_ball, on_ball("AB") + Spot { x: 0.08 }) == at_first
+  wait(1s)
+  expect look_at(tab, the_ball, on_ball("AB") + Spot { x: 0.08 }) == :blank
+}

@@ -5,11 +5,35 @@ import ../shape/space { Spot, Vector }
 import ./marks
 import ./paper { Color, ink, white }
 import ./pen { Pen }
-import ./scene { Scene }
+import ./scene { Flight, Scene }
 
 const light = Vector { x: -0.42, y: 0.58, z: 0.7 }
 
 pub fn paint(pen: Pen, scene: Scene) {
+  flight = scene.flight else return paint_at_rest(pen, scene)
+
+  // The slot is empty for as long as its unit is in the air.
+  var under = Scene { ..scene, position: flight.before, last_move: none }
+  under.position.slots[flight.unit] = :open
+  paint_at_rest(pen, under)
+  paint_flying(pen, scene, flight)
+}
+
+fn paint_flying(pen: Pen, scene: Scene, flight: Flight) {
+  pulled = flight.before.slots[flight.unit].owner()
+  color = scene.color_of(pulled else flight.before.mover).mixed(white, 0.15)
+  height = (if pulled is none { 1.0 - flight.progress } else { flight.progress }).powi(2)
+  pen.faded(2.0 * (1.0 - height), () => {
+    for resting in solid.facets_of(flight.unit) {
+      facet = resting.lifted(height)
+      if scene.pose.see(facet.peak).z > 0.0 {
+        paint_paper(pen, scene, facet, lit(scene, facet, color), 1.0)
+      }
+    }
+  })
+}
+
+fn paint_at_rest(pen: Pen, scene: Scene) {
   for facet in solid.far_to_near(scene.pose) {
     if facet.faces(scene.pose) {
       paint_outside(pen, scene, facet)

@@ -4,6 +4,9 @@ import ../rules/position { Player, Position }
 import ../shape/space { Pose }
 import ./paper { Color, Papers, white }
 
+// A move that's being played out. Its progress runs from 0 to 1.
+pub data Flight { unit: Unit, before: Position, progress: F64 }
+
 pub data Scene {
   position: Position,
   papers: Papers,
@@ -12,6 +15,7 @@ pub data Scene {
   // An empty slot to tint, as a taste of the mover's unit.
   preview: Unit? = none,
   last_move: Unit? = none,
+  flight: Flight? = none,
   // The units to label with their places in the order of assembly.
   numbered: List<Unit> = [],
 }

@@ -85,6 +85,19 @@ pub fn Facet.stripes(self) -> List<(Vector, Vector)> {
   [0.1, 0.3, 0.5, 0.7].map(share => (@foot.toward(@peak, share), @toe.toward(@peak, share)))
 }
 
+// A unit twists as it comes away from the ball. At a height of 0 it's in its slot, and at 1 it's
+// clear.
+pub fn Facet.lifted(self, height: F64) -> Facet {
+  (axis, twist) = (middle(@unit), height * 0.7)
+  [foot, toe, peak] = @corners().map(corner => {
+    along = axis * axis.dot(corner)
+    twisted = along + (corner - along) * twist.cos() + axis.cross(corner) * twist.sin()
+    twisted * (1.0 + height * 0.3)
+  }) else panic("a facet is a triangle")
+
+  Facet { ..self, foot, toe, peak }
+}
+
 pub fn project(pose: Pose, place: Vector) -> Spot {
   seen = pose.see(place)
   Spot { x: seen.x, y: -seen.y } * scale

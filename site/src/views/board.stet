@@ -6,6 +6,7 @@ import ../shape/solid
 import ../shape/space { Spot }
 import ../state/attention
 import ../state/camera
+import ../state/flying
 import ../state/session
 import ./picture { Picture }
 
@@ -74,7 +75,7 @@ pub view Ball() {
   <Picture
     id="ball"
     class="floating"
-    scene={Scene { ..@shown, pose: camera.pose }}
+    scene={Scene { ..@shown, pose: camera.pose, flight: flying.flight }}
     pixels={1400}
     class.clickable={@is_clickable}
     tabindex="0"
