@@ -1,16 +1,22 @@
 // A game for two, played by slotting paper units into a ball.
 import site
+import widgets/shortcuts
+import ./state/advice
 import ./state/attention
 import ./state/camera
+import ./state/commands
 import ./state/session { Setup }
 import ./views/diagram { Diagram }
 import ./views/play { Play }
+import ./views/rulebook { Rulebook }
 import ./views/welcome { Welcome }
 
 const config = site.Config { base: "./", wasm: ["site/src/search/search"] }
 
 type Screen = welcome | play | diagram
 
+var listener = shortcuts.Listener()
+var shows_rules = false
 var chosen_screen = Screen.play
 
 live screen = match @chosen_screen {
@@ -31,9 +37,21 @@ fn start(setup: Setup) {
   show(:play)
 }
 
+fn press_key(event: KeyEvent) {
+  if @screen != :play { return }
+  command = @listener.press(event, commands.all) else return
+  match command {
+    :turn_over => camera.turn_over()
+    :undo => session.undo()
+    :hint => advice.ask()
+    :rules => @shows_rules = true
+  }
+}
+
 view Page() {
   <div
     class="page light"
+    on.keydown={press_key(event)}
     style.--first={session.papers.first.css}
     style.--second={session.papers.second.css}
   >
@@ -43,12 +61,14 @@ view Page() {
       :play => <Play on.fold={show(:diagram)}/>
       :diagram => <Diagram on.back={show(:play)}/>
     }
+    if @shows_rules { <Rulebook on.close={@shows_rules = false}/> }
   </div>
 }
 
 view Masthead() {
   <header class="masthead">
     <h1>"Thirty Folds Make a Ball"</h1>
+    <button on.click={@shows_rules = true}>"Rules"</button>
     <button on.click={show(:welcome)}>"New game"</button>
   </header>
 }

@@ -78,3 +78,17 @@ test "a pulled unit takes a moment to leave, unless the person prefers less moti
   wait(1s)
   expect look_at(tab, the_ball, on_ball("AB") + Spot { x: 0.08 }) == :blank
 }
+
+test "the shortcuts work in a game, but not behind the rules or the welcome screen" {
+  tab = driver.resume_game("AB KL AC")
+  tab.press("u")
+  expect driver.report(tab) == "Indigo inserted KL."
+  tab.press("?")
+  expect tab.is_visible("How to play")
+  tab.press("u")
+  tab.click("Close")
+  tab.click("New game")
+  tab.press("u")
+  tab.click("Back to your game")
+  expect driver.report(tab) == "Indigo inserted KL."
+}

@@ -14,9 +14,7 @@ pub table Stage | title: Str            | unit_names: Str {
   lid           | "Close the last star" | "GL HL IL JL KL"
 }
 
-pub fn Stage.units(self) -> List<Unit> {
-  @unit_names.words().list().map(name => ball.unit_named(name) else panic("no such unit"))
-}
+pub fn Stage.units(self) -> List<Unit> { ball.units_named(@unit_names) }
 
 pub const order: List<Unit> = Stage.all.flat_map(stage => stage.units())
 

@@ -65,6 +65,11 @@ pub fn unit_name(unit: Unit) -> Text { point_name(ends[unit].0) + point_name(end
 
 pub fn unit_named(name: Str) -> Unit? { units.first_where(unit => unit_name(unit) == name) }
 
+// Reads a list that's written in the source, such as "AB KL".
+pub fn units_named(names: Str) -> List<Unit> {
+  names.words().list().map(name => unit_named(name) else panic("no unit is named {name}"))
+}
+
 // The ball never changes, so the build tries every case of these, and the claims rest on that.
 const has_two_points_a_unit: Bool = units.all(unit => {
   points.filter(point => units_at[point].has(unit)) == [ends[unit].0, ends[unit].1]

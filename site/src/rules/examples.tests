@@ -4,7 +4,7 @@ import ./position { Position }
 
 pub fn unit(name: Str) -> Unit { ball.unit_named(name) else panic("no unit is named {name}") }
 
-pub fn units(names: Str) -> List<Unit> { names.words().list().map(unit) }
+pub fn units(names: Str) -> List<Unit> { ball.units_named(names) }
 
 // The position after moves such as "AB KL AC".
 pub fn played(names: Str) -> Position {
