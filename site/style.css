@@ -84,8 +84,9 @@ figcaption { margin-top: 0.25rem; color: var(--soft-ink); font-size: 0.8rem; tex
 
 .point.sealed { box-shadow: 0 0 0 2px var(--gold) }
 
-@media (max-width: 66rem) {
+@media (max-width: 60rem) {
   .play { grid-template: "scores" "stage" "survey" "advice" / minmax(0, 1fr) }
+  .play.finished { grid-template-areas: "scores" "stage" "advice" "survey" }
   .stage { max-width: 34rem }
   .survey { grid-template-columns: repeat(auto-fit, minmax(17rem, 1fr)); align-items: center }
   .survey figure { order: 1 }

@@ -2,6 +2,7 @@ import test_tabs { css, wait }
 import ./driver {
   click_units, headline, look_at, on_ball, open_game, painted, play, point_to, the_ball,
 }
+import ./rules/examples
 import ./shape/space { Spot }
 
 with test_tabs
@@ -91,4 +92,13 @@ test "the shortcuts work in a game, but not behind the rules or the welcome scre
   tab.press("u")
   tab.click("Back to your game")
   expect driver.report(tab) == "Indigo inserted KL."
+}
+
+test "every screen fits a small phone" {
+  tab = driver.resume_game(examples.seven_to_five)
+  tab.resize(340, 700)
+  for button in ["Rules", "Close", "See how to fold it", "New game"] {
+    tab.click(button)
+    expect not tab.overflows_horizontally(css("html"))
+  }
 }

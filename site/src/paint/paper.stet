@@ -31,7 +31,7 @@ pub fn Color.css(self, opacity: F64 = 1.0) -> Text {
 pub table Paper | title: Str | css: Literal {
   coral         | "Coral"    | "#e8553a"
   indigo        | "Indigo"   | "#2f4b9e"
-  amber         | "Amber"    | "#e39410"
+  amber         | "Amber"    | "#d6850a"
   teal          | "Teal"     | "#0d6b70"
   rose          | "Rose"     | "#e2608f"
   pine          | "Pine"     | "#275c3a"

@@ -22,7 +22,7 @@ h2 { font-size: 2.8rem }
 figure { justify-self: center; max-width: 26rem }
 
 ul, ol { display: grid; gap: 0.35rem; margin: 0; padding: 0; list-style: none }
-li { display: flex; align-items: center; gap: 0.6rem; margin: 0 }
+li { display: flex; align-items: center; gap: 0.6rem; margin: 0; text-wrap: balance }
 
 .supplies { gap: 0.9rem; font-weight: 700 }
 

@@ -17,7 +17,7 @@ pub view Play(on.fold) {
     await computer.take_turn()
   }
 
-  <main class="play">
+  <main class="play" class.finished={session.now.is_complete()}>
     <Scores/>
     <div class="stage">
       <board.Ball/>

@@ -5,12 +5,12 @@ h2 { font-size: 1.7rem }
 h3 { margin-bottom: 0.2rem; font-size: 1.1rem }
 
 .rules { display: grid; grid-template-columns: repeat(auto-fit, minmax(8.5rem, 1fr)); gap: 1.25rem }
+.muted { margin-top: 0.75rem }
 .example { max-width: 12rem }
 
 .keys {
   display: flex;
   flex-flow: row wrap;
   gap: 0.5rem 1.5rem;
-  padding-top: 0.75rem;
-  border-top: 1px solid var(--rule);
+  margin-top: 0.5rem;
 }

@@ -52,6 +52,7 @@ view Rule(title: Str, moves: Str, children: view()) {
     papers: session.papers,
     pose: camera.opening_pose,
     outlined: ball.units_named("AB"),
+    last_move: ball.unit_named("AB"),
   }
 
   <section>

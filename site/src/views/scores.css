@@ -35,7 +35,7 @@ small { color: var(--soft-ink); font: 0.85rem var(--font-sans) }
 .pulls .spent { opacity: 0.2 }
 .claims { grid-column: 1 / 3; flex-wrap: wrap; gap: 0.35rem; min-height: 1.4rem }
 
-@media (max-width: 66rem) {
+@media (max-width: 60rem) {
   .scores { grid-template-columns: 1fr 1fr; gap: 0.5rem }
   .news { grid-column: 1 / 3 }
   .news p { min-height: 2lh }
