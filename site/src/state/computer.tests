@@ -8,6 +8,7 @@ test "the computer answers, the person can't move for it, and Undo takes back bo
   click_at(tab, the_ball, on_ball("AB"))
   click_at(tab, the_ball, on_ball("AD"))
   expect headline(tab) == "Dragon is thinking…" and painted(tab, :indigo) == ""
+  expect tab.is_disabled("Wait for your turn") and tab.is_disabled("Hint")
   wait(2s)
   expect headline(tab) == "Your turn"
   expect driver.report(tab).starts_with("Dragon ")

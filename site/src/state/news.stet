@@ -1,5 +1,5 @@
 // The game in words.
-import ../rules/ball
+import ../rules/ball { Unit }
 import ../rules/game { Game }
 import ../rules/position { Player, Position }
 import ./session
@@ -30,18 +30,23 @@ pub fn last_move() -> Text {
     moves.last() else return "Drag the ball to turn it, and choose any diamond to insert a unit."
   before = Game(moves[..moves.size - 1]).now
   verb = if before.ruling(move) == :pull { "pulled out" } else { "inserted" }
-  effects = effects_of(before, session.now)
+  effects = effects_of(before, move)
   ending = if effects.is_empty() { "" } else { ", which {listed(effects)}" }
   "{who(before.mover)} {verb} {ball.unit_name(move)}{ending}."
 }
 
-fn effects_of(before: Position, after: Position) -> List<Text> {
+fn effects_of(before: Position, move: Unit) -> List<Text> {
+  after = before.after(move)
   locked = ball.units.filter(
     unit => after.slots[unit] is :locked(_) and after.slots[unit] != before.slots[unit]
   )
   changed = ball.points.filter(point => after.claimant(point) != before.claimant(point))
   var effects = List<Text>()
-  if not locked.is_empty() { effects.push("locked {listed(locked.map(ball.unit_name))}") }
+  if not locked.is_empty() {
+    names = locked.map(unit => if unit == move { "itself" } else { ball.unit_name(unit) })
+    effects.push("locked {listed(names)}")
+  }
+
   if not changed.is_empty() {
     verb = if after.claimant(changed[0]) is none { "freed" } else { "claimed" }
     noun = if changed.size == 1 { "point" } else { "points" }

@@ -8,6 +8,7 @@ test "the last move is told with all that it did" {
   (moves, expected) = each(
     ("AB", "Coral inserted AB."),
     ("AB AC BF", "Coral inserted BF, which locked AB."),
+    ("AC BF AB", "Coral inserted AB, which locked itself."),
     ("AB KL AC BC AD", "Coral inserted AD, which locked AC and claimed point A."),
     ("AB KL AC GH AD AB", "Indigo pulled out AB, which freed point A."),
   )

@@ -28,6 +28,7 @@ fn prospects_of(unit: Unit) -> Text {
 }
 
 fn offer_for(unit: Unit) -> Text {
+  if session.is_computers_turn { return "Wait for your turn" }
   match session.now.ruling(unit) {
     :insert => "Insert {ball.unit_name(unit)}"
     :pull => "Pull out {ball.unit_name(unit)}"
