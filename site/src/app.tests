@@ -102,3 +102,10 @@ test "every screen fits a small phone" {
     expect not tab.overflows_horizontally(css("html"))
   }
 }
+
+test "random clicks, keys and reloads never break the page" {
+  set_time_limit(120s)
+  tab = driver.resume_game(each("AB KL", examples.seven_to_five), against: "boat")
+  tab.set_frame_rate(2)
+  tab.run_random_steps(40)
+}

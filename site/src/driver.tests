@@ -1,4 +1,5 @@
 // Steps and questions that the page tests share.
+import json
 import test_tabs { BrowserTab, TestColor, css, open_blank_tab, open_tab, wait }
 import ./rules/ball
 import ./rules/examples
@@ -18,11 +19,11 @@ pub fn open_game(against: Str = "A friend on this screen") -> BrowserTab {
   tab
 }
 
-// Opens a saved game between two friends, which is quicker than playing up to it.
-pub fn resume_game(moves: Str, browser: Str = "tab") -> BrowserTab {
+// Opens a saved game, which is quicker than playing up to it.
+pub fn resume_game(moves: Str, against: Str = "friend", browser: Str = "tab") -> BrowserTab {
   tab = open_blank_tab(browser: browser)
-  numbers = examples.units(moves).map(unit => "{unit}").join(",")
-  tab.store(:local, "game", `{"setup":{"opponent":"friend"},"moves":[` + numbers + "]}")
+  saved = json.fill(`{"setup": {"opponent": ?}, "moves": ?}`, against, examples.units(moves))
+  tab.store(:local, "game", saved)
   tab.visit("/")
   tab.set_frame_rate(10)
   tab

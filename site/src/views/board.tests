@@ -1,0 +1,76 @@
+import test_tabs { BrowserTab, wait }
+import ../driver { look_at, on_ball, resume_game, the_ball, the_map }
+import ../rules/examples { unit }
+import ../shape/space { Vector }
+
+with test_tabs
+
+fn drawn_at(target: Str, place: Vector) -> Spot {
+  if target == the_map { flat.project(place) } else { solid.project(camera.opening_pose, place) }
+}
+
+fn blueness(tab: BrowserTab, target: Str, place: Vector) -> Int {
+  (x, y) = driver.pixel(tab, target, drawn_at(target, place))
+  tab.color_at(target, x, y).b
+}
+
+test "a loose unit is striped, and a locked one is plain" {
+  target = each(the_ball, the_map)
+  (moves, is_striped) = each(("AB AC", true), ("AB AC BF", false))
+  tab = resume_game(moves)
+  [facet, _] = solid.facets_of(unit("AB"))
+  fold = facet.foot.toward(facet.toe, 0.5)
+  on_stripe = blueness(tab, target, fold.toward(facet.peak, 0.3))
+  beside_it = blueness(tab, target, fold.toward(facet.peak, 0.2))
+  expect (on_stripe > beside_it + 25) == is_striped
+}
+
+test "a flap lies on the slot that it holds, in its own unit's color" {
+  target = each(the_ball, the_map)
+  tab = resume_game("KL AC")
+  looks = solid.facets_of(unit("AB")).map(facet => {
+    corners = facet.flap()
+    look_at(tab, target, drawn_at(target, (corners[0] + corners[1] + corners[2]) / 3.0))
+  })
+
+  expect looks == [:indigo, :blank]
+}
+
+test "a point's badge takes its claimant's color, and so does the rim for L" {
+  tab = resume_game("AB GL AC HL AD IL")
+  beside_letter = Spot { x: 0.033 }
+  expect look_at(tab, the_ball, drawn_at(the_ball, solid.places[0]) + beside_letter) == :coral
+  expect look_at(tab, the_ball, drawn_at(the_ball, solid.places[3]) + beside_letter) == :blank
+  expect look_at(tab, the_map, Spot { x: 0.9 }) == :indigo
+}
+
+test "a flick sets the ball coasting" {
+  tab = resume_game("AC")
+  tab.set_frame_rate(60)
+  driver.point_to(tab, the_ball, Spot {})
+  tab.pointer_down()
+  for step in 1..=3 {
+    wait(10ms)
+    driver.point_to(tab, the_ball, Spot { x: 0.06 * F64(step) })
+  }
+
+  tab.pointer_up()
+  expect look_at(tab, the_ball, on_ball("AC")) == :coral
+  wait(700ms)
+  expect look_at(tab, the_ball, on_ball("AC")) == :blank
+}
+
+test "the ball turns to show the computer's move on the far side, unless it's being held" {
+  (is_held, in_front) = each((false, "KL"), (true, "AE"))
+
+  // With the pulls spent and one slot left, the computer has to play KL.
+  tab = resume_game(
+    "KL KL JL JL IL IL AB KL KL JL JL IL IL " + examples.seven_to_five[3..29 * 3],
+    against: "boat",
+  )
+  driver.point_to(tab, the_ball, Spot {})
+  if is_held { tab.pointer_down() }
+  wait(3s)
+  expect driver.headline(tab) == "You win, 7 to 5"
+  expect tab.value("Unit to inspect") == in_front
+}
