@@ -78,6 +78,4 @@ pub proof fn copies_share_a_standard_form(start: Position, turn: Turn) {
   (mine, theirs) = (first_turn(start.slots), first_turn(other.slots))
   turns_combine(arithmetic, start, turn, theirs)
   turns_complete(arithmetic, start, turn, mine)
-  prove spelling(other.slots, theirs) == spelling(start.slots, mine)
-  spellings_tell_apart(other, theirs, start, mine)
 }

@@ -44,24 +44,6 @@ proof fn turns_complete(known: Arithmetic, start: Position, one: Turn, whole: Tu
   claim spelling(turned(start, one).slots, known.rest[one][whole]) == spelling(start.slots, whole)
 
   prove turns[one] == one and turns[whole] == whole
-  prove known.combined[one][known.rest[one][whole]] == whole
 
   turns_combine(known, start, one, known.rest[one][whole])
-}
-
-proof fn spellings_tell_apart(a: Position, a_turn: Turn, b: Position, b_turn: Turn) {
-  require spelling(a.slots, a_turn) == spelling(b.slots, b_turn)
-  claim turned(a, a_turn).slots == turned(b, b_turn).slots
-
-  prove every unit: Unit {
-    spelling(a.slots, a_turn)[unit] == letter(turned(a, a_turn).slots[unit])
-  }
-
-  prove every unit: Unit {
-    spelling(b.slots, b_turn)[unit] == letter(turned(b, b_turn).slots[unit])
-  }
-
-  prove every unit: Unit {
-    turned(a, a_turn).slots[unit] == turned(b, b_turn).slots[unit]
-  }
 }
