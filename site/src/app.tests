@@ -20,6 +20,7 @@ test "two people insert units, claim a point, and lose it to a pull" {
   expect look_at(tab, the_ball, on_ball("AC")) == :blank
   expect tab.texts(css(".total")) == ["0", "0"]
   expect tab.texts(css(".pulls")) == ["3 pulls left", "2 pulls left"]
+  expect (tab.count(css(".first .spent")), tab.count(css(".second .spent"))) == (0, 1)
 }
 
 test "a double click doesn't pull the unit that it inserted" {

@@ -28,3 +28,6 @@ pub fn wandered(choices: [u8]) -> Position {
 // A whole game. The first player takes A, B, C, D, E, F and G, and so wins by 7 to 5.
 pub const seven_to_five =
   "AB AE AC AF AD BF BC BK BG CH CG CD DE DH DI GH EF EI EJ GL FJ HI FK JL " + "GK IJ IL JK HL KL"
+
+// The same ball, but with every pull spent and KL still empty, so the second player must fill it.
+pub const one_slot_left = "KL KL JL JL IL IL AB KL KL JL JL IL IL " + seven_to_five[3..29 * 3]

@@ -51,3 +51,11 @@ test "turned copies are recognized" {
   expect distinct_replies(played("AB")).size == 16
   expect evaluate(played(""), to_depth(4)).copies_recognized == 14
 }
+
+test "every bound that the search remembers is true" (choices: [u8; 26]) {
+  var search = Search { budget: 10_000_000 }
+  _ = search.score(wandered(choices), 4, -beyond_any_score, beyond_any_score)
+  for key, bounds in search.known {
+    expect bounds.low <= plain_score(key.0, key.1) <= bounds.high
+  }
+}

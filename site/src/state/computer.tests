@@ -1,5 +1,6 @@
 import test_tabs { css, open_tab, wait }
 import ../driver { click_at, headline, on_ball, open_game, painted, the_ball }
+import ../rules/examples
 
 with test_tabs
 
@@ -42,6 +43,14 @@ test "two tabs that think at once give one answer" {
   expect driver.report(tab) == driver.report(other) and headline(other) == "Your turn"
   other.click("Undo")
   expect tab.is_disabled("Undo")
+}
+
+test "the computer thinks again if another tab replaces the game" {
+  tab = driver.resume_game("AB", against: "boat")
+  wait(900ms)
+  driver.resume_game(examples.one_slot_left, against: "boat").close()
+  wait(3s)
+  expect headline(tab) == "You win, 7 to 5"
 }
 
 test "a whole game can be played against the computer" {

@@ -62,12 +62,7 @@ test "a flick sets the ball coasting" {
 
 test "the ball turns to show the computer's move on the far side, unless it's being held" {
   (is_held, in_front) = each((false, "KL"), (true, "AE"))
-
-  // With the pulls spent and one slot left, the computer has to play KL.
-  tab = resume_game(
-    "KL KL JL JL IL IL AB KL KL JL JL IL IL " + examples.seven_to_five[3..29 * 3],
-    against: "boat",
-  )
+  tab = resume_game(examples.one_slot_left, against: "boat")
   driver.point_to(tab, the_ball, Spot {})
   if is_held { tab.pointer_down() }
   wait(3s)

@@ -20,9 +20,8 @@ fn choices() -> Text {
   "There are {moves} moves, but turn the ball and only {distinct} differ."
 }
 
-fn verdict(found: Evaluation) -> Text {
-  leader =
-    session.name_of(if found.score > 0 { session.now.mover } else { session.now.mover.rival() })
+fn verdict(found: Evaluation, mover: Str, rival: Str) -> Text {
+  leader = if found.score > 0 { mover } else { rival }
   if found.is_exact {
     points = (ball.point_count + found.score.abs() / point_worth) / 2
     if found.score == 0 { return "With best play, it’s a draw." }
@@ -56,8 +55,12 @@ pub view Lookahead() {
 }
 
 view Findings(hint: Hint) {
+  mover = hint.asked_at.mover
+
   <p class="suggestion">{suggestion(hint.moves)}</p>
-  <p class="verdict">{verdict(hint.found)}</p>
+  <p class="verdict">
+    {verdict(hint.found, session.name_of(mover), session.name_of(mover.rival()))}
+  </p>
   <dl>
     <dt>"Moves ahead"</dt><dd>"{hint.found.depth}"</dd>
     <dt>"Positions weighed"</dt><dd>{hint.found.positions_seen.with_commas()}</dd>

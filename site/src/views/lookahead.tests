@@ -4,6 +4,12 @@ import ../rules/examples
 
 with test_tabs
 
+expect verdict(Evaluation { score: -144 }, "Coral", "Indigo") == "Indigo looks 1.5 points ahead."
+expect verdict(Evaluation { score: 20 }, "Coral", "Indigo") == "It looks even."
+expect verdict(Evaluation { is_exact: true }, "Coral", "Indigo") == "With best play, it’s a draw."
+expect suggestion([0, 1, 2]) == "Try AB. AC and AD are as good."
+expect suggestion(ball.units) == "Try AB. 29 others are as good."
+
 fn ask(tab: BrowserTab) {
   tab.click("Hint")
   wait(1s)
