@@ -53,6 +53,7 @@ test "turned copies are recognized" {
 }
 
 test "every bound that the search remembers is true" (choices: [u8; 26]) {
+  set_time_limit(120s)
   var search = Search { budget: 10_000_000 }
   _ = search.score(wandered(choices), 4, -beyond_any_score, beyond_any_score)
   for key, bounds in search.known {

@@ -57,10 +57,27 @@ pub fn unit_toward(direction: Vector) -> Unit {
   ball.units.max_by(unit => middle(unit).dot(direction)) else panic("a ball has units")
 }
 
-// The next unit along, in a direction on the screen. The step is just long enough to leave a unit
-// by its longer diagonal.
-pub fn unit_beside(pose: Pose, unit: Unit, direction: Spot) -> Unit {
-  unit_toward(pose.facing(middle(unit)).rolled(direction.with_length(-0.72)).front)
+// These go counterclockwise on the screen.
+pub type Arrow = right | up | left | down
+
+// The four arrows are dealt out to the four units that touch this one, in the way that fits best.
+// Taking the nearest unit in each direction would sometimes leave a neighbor with no arrow.
+pub fn unit_beside(pose: Pose, unit: Unit, arrow: Arrow) -> Unit {
+  head_on = pose.facing(middle(unit))
+  touching =
+    ball.units.filter(other => ball.tucks_into(unit, other) or ball.tucks_into(other, unit))
+  around = touching.sorted_by(other => bearing(head_on, other))
+  quarters = [0, 1, 2, 3]
+  shift = quarters.max_by(by => {
+    quarters.sum(i => (bearing(head_on, around[(i + by) % 4]) - F64(i) * pi / 2.0).cos())
+  }) else panic("there are four ways to deal them")
+
+  around[(Int(arrow) + shift) % 4]
+}
+
+fn bearing(pose: Pose, unit: Unit) -> F64 {
+  seen = pose.see(middle(unit))
+  seen.y.atan2(seen.x)
 }
 
 pub fn facets_of(unit: Unit) -> [Facet; 2] { [facets[2 * unit], facets[2 * unit + 1]] }

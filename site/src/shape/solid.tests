@@ -40,12 +40,12 @@ test "neither a badge nor the background is a unit" {
   expect unit_at(Pose {}, Spot { x: 0.9, y: 0.9 }) is none
 }
 
-test "however the ball is held, steps in four directions reach every unit" (rolls: [(i8, i8); 2]) {
-  var reached: List<(Unit, Pose)> = [(0, held(rolls).facing(middle(0)))], done = 0
+fn count_reachable(start: Pose) -> Int {
+  var reached: List<(Unit, Pose)> = [(0, start.facing(middle(0)))], done = 0
   while done < reached.size {
     (unit, pose) = reached[done]
-    for direction in [Spot { x: 1.0 }, Spot { x: -1.0 }, Spot { y: 1.0 }, Spot { y: -1.0 }] {
-      next = unit_beside(pose, unit, direction)
+    for arrow in Arrow.all {
+      next = unit_beside(pose, unit, arrow)
       expect next != unit
       if not reached.any(it => it.0 == next) { reached.push((next, pose.facing(middle(next)))) }
     }
@@ -53,5 +53,21 @@ test "however the ball is held, steps in four directions reach every unit" (roll
     done += 1
   }
 
-  expect reached.size == 30
+  reached.size
+}
+
+test "however the ball is held, steps in four directions reach every unit" (rolls: [(i8, i8); 2]) {
+  expect count_reachable(held(rolls)) == 30
+}
+
+// From this pose, the arrows once stepped over a unit.
+expect count_reachable(held([(-81, -4), (-81, -5)])) == 30
+
+test "each arrow leads to a different unit, which lies its way" (rolls: [(i8, i8); 2], unit: Unit) {
+  pose = held(rolls).facing(middle(unit))
+  beside = Arrow.all.map(arrow => unit_beside(pose, unit, arrow))
+  [right, up, left, down] =
+    beside.map(next => project(pose, middle(next))) else panic("four arrows")
+  expect Set.of(beside).size == 4
+  expect right.x > 0.2 and up.y < -0.2 and left.x < -0.2 and down.y > 0.2
 }

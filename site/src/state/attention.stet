@@ -1,7 +1,7 @@
 // Which unit the person is looking at.
 import ../rules/ball { Unit }
 import ../shape/flat
-import ../shape/solid
+import ../shape/solid { Arrow }
 import ../shape/space { Spot }
 import ./camera
 import ./session
@@ -36,9 +36,9 @@ pub fn bring_round(unit: Unit) {
   camera.face(solid.middle(unit))
 }
 
-pub fn step(direction: Spot) {
+pub fn step(arrow: Arrow) {
   from = @selected else solid.unit_toward(camera.pose.front)
-  bring_round(solid.unit_beside(camera.pose, from, direction))
+  bring_round(solid.unit_beside(camera.pose, from, arrow))
 }
 
 pub fn play_inspected() { session.play(@inspected else return) }

@@ -33,10 +33,10 @@ fn roll_for(x: F64, y: F64, event: PointerEvent) -> Spot {
 fn press_key(event: KeyEvent) {
   if event.alt or event.ctrl or event.meta { return }
   match event.key {
-    "ArrowLeft" => attention.step(Spot { x: -1.0 })
-    "ArrowRight" => attention.step(Spot { x: 1.0 })
-    "ArrowUp" => attention.step(Spot { y: -1.0 })
-    "ArrowDown" => attention.step(Spot { y: 1.0 })
+    "ArrowLeft" => attention.step(:left)
+    "ArrowRight" => attention.step(:right)
+    "ArrowUp" => attention.step(:up)
+    "ArrowDown" => attention.step(:down)
     "Enter" | " " => if not event.repeat { attention.play_inspected() }
     else => return
   }

@@ -51,15 +51,13 @@ test "a finger's first tap inspects, and its second plays" {
 }
 
 test "the keyboard alone can turn the ball and play" {
+  (key, expected) = each(("up", "BC"), ("right", "BF"), ("down", "AF"), ("left", "AC"))
   tab = open_game()
   tab.type("Unit to inspect", "AB: empty")
   wait(1s)
-  for _ in 0..3 {
-    tab.press_in(the_ball, "up")
-    wait(1s)
-  }
-
+  tab.press_in(the_ball, key)
   tab.press("enter")
-  expect painted(tab, :coral) == tab.value("Unit to inspect")
-  expect ["GK", "GL", "KL"].has(tab.value("Unit to inspect"))
+  wait(1s)
+  expect painted(tab, :coral) == expected and tab.value("Unit to inspect") == expected
+  expect look_at(tab, the_ball, Spot {}) == :coral
 }
