@@ -67,6 +67,8 @@ pub fn unit_named(name: Str) -> Unit? { units.first_where(unit => unit_name(unit
 
 // Reads a list that's written in the source, such as "AB KL".
 pub fn units_named(names: Str) -> List<Unit> {
+  require names.words().list().all(name => unit_named(name) is not none)
+
   names.words().list().map(name => unit_named(name) else panic("no unit is named {name}"))
 }
 
