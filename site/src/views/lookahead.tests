@@ -57,3 +57,42 @@ test "a hint that arrives after the next move isn't shown" {
   driver.play(tab, "GH")
   expect tab.count(css(".verdict")) == 0 and tab.value("Unit to inspect") == "GH"
 }
+
+// What a hint says after these moves: its suggestion, its verdict and then its three figures.
+fn hint_after(moves: Str, browser: Str = "tab") -> List<Text> {
+  tab = resume_game(moves, browser: browser)
+  ask(tab)
+  tab.texts(css(".suggestion, .verdict, dd"))
+}
+
+test "an endgame with no turned copies counts none, whichever way the ball is turned" {
+  one = hint_after(
+    "AB CH FK GL JK EI CH AB HI KL IL FJ BK BC GK IL KL "
+      + "AF EF DH CH HL JL GH EJ EJ DI CD AF IJ AC DE AF CG"
+  )
+  turned = hint_after(
+    "AC DI BG HL GK FJ DI AC IJ GL JL BK CG CD GH JL GL "
+      + "AB BF EI DI IL KL HI FK FK EJ DE AB JK AD EF AB DH",
+    browser: "other",
+  )
+  expect one[..2] == ["Try AB. 7 others are as good.", "With best play, Indigo wins 7 to 5."]
+  expect (one[2], one[4]) == ("8", "0")
+  expect turned[0] == "Try AC. 7 others are as good."
+  expect turned[1..] == one[1..]
+}
+
+test "a drawn endgame with no turned copies counts none" {
+  said = hint_after(
+    "AD JK IJ DI CG BC FK BG HI DH BG CD KL CG GL DE CD BK "
+      + "JL EJ CD BG BG AD EF GL AD FJ AE AF GL BF CG BG CH"
+  )
+  expect said[..2] == ["Try AB. 4 others are as good.", "With best play, it’s a draw."]
+  expect said[4] == "0"
+}
+
+test "on an empty ball turned copies are real, and a hint sees seven moves ahead" {
+  set_time_limit(120s)
+  said = hint_after("")
+  expect said[2].to_int() is some(depth) and depth >= 7
+  expect said[4].replace(",", "").to_int() is some(copies) and copies > 0
+}
