@@ -52,6 +52,43 @@ test "turned copies are recognized" {
   expect evaluate(played(""), to_depth(4)).copies_recognized == 14
 }
 
+// Every position that can arise within some moves, on a ball that's held still.
+fn arising(start: Position, moves: Int) -> Set<Position> {
+  var found = Set<Position>(), latest: List<Position> = [start]
+  for _ in 0..moves {
+    var next = List<Position>()
+    for reached in latest.flat_map(at => at.moves().map(move => at.after(move))) {
+      if found.add(reached) { next.push(reached) }
+    }
+
+    latest = next
+  }
+
+  found
+}
+
+test "where no two positions that can arise are turned copies, none is counted" (
+  choices: [u8; 34],
+) {
+  start = wandered(choices)
+  positions = arising(start, 42)
+  var forms = Set<Position>()
+  for reached in positions { forms.add(turning.standard(reached)) }
+  if forms.size == positions.size { expect evaluate(start, to_depth(42)).copies_recognized == 0 }
+}
+
+test "a position that may stand in for another can arise on the ball, held still" (
+  choices: [u8; 28],
+) {
+  start = wandered(choices)
+  positions = arising(start, 2)
+  var search = Search { budget: 10_000_000 }
+  _ = search.rank(distinct_replies(start).map(reached => Reply { reached }), 3, 0)
+  for key, bounds in search.known {
+    expect positions.has(bounds.seen_as) and turning.standard(bounds.seen_as) == key.0
+  }
+}
+
 test "every bound that the search remembers is true" (choices: [u8; 26]) {
   set_time_limit(120s)
   var search = Search { budget: 10_000_000 }
