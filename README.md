@@ -28,6 +28,11 @@ The brief left these open, so they're this page's choices:
 - Six points each is a draw. That's common between equals: the computer draws about half to three
   quarters of its games against itself.
 
+A hint's **Turned copies skipped** counts the times that the search skipped a position because it had
+already weighed a turned copy: a different position on the ball, held still, that a turn makes the
+same. A position that's reached again by other moves is skipped too, but isn't counted. Copies among
+your own next moves aren't in the figure, since the panel's first line gives those.
+
 ## What's proved
 
 - **Each unit belongs to exactly two points,** and each point has five units.
@@ -51,6 +56,7 @@ The brief left these open, so they're this page's choices:
   brought to the front and picked, and the arrow keys reach them all. The flat map shows all thirty
   at once, and the inspector lists them.
 - The search gives the same scores and moves as a plain one with no pruning, memory or turning.
+- Where no two positions that can still arise are turns of each other, a hint counts no turned copies.
 - A game ends within 42 moves, with fifteen units each. A gold-rimmed point never changes hands.
 - The diagram has every unit once, in its player's color, and has all sixty tucks.
 - All that the page shows and does, including colors read back from its canvases, interrupted

@@ -37,6 +37,16 @@ pub fn turned(start: Position, turn: Turn) -> Position {
 // Of a position's turned copies, this is the one that would come first in a dictionary.
 pub fn standard(start: Position) -> Position { turned(start, first_turn(start.slots)) }
 
+// A turn that takes a position's standard form back to the position.
+pub fn turn_back_to(start: Position) -> Turn {
+  form = standard(start)
+  for turn in 0..turn_count {
+    if turned(form, turn) == start { return turn }
+  }
+
+  panic("any turn can be undone")
+}
+
 fn first_turn(slots: Slots) -> Turn {
   claim every turn: Turn { spelling(slots, result) <= spelling(slots, turn) }
 

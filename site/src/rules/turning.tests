@@ -15,6 +15,11 @@ test "all thirty openings are one position" {
   expect standard(opening) == played("AB")
 }
 
+test "a standard form can be turned back" (choices: [u8; 18], turn: Turn) {
+  start = turned(wandered(choices), turn)
+  expect turned(standard(start), turn_back_to(start)) == start
+}
+
 test "mirror images are told apart" {
   // AC tucks into AB, and AB tucks into AF.
   expect standard(played("AB AC")) != standard(played("AB AF"))

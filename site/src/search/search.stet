@@ -18,7 +18,8 @@ pub data Evaluation {
   // The standard forms of the positions that the good moves lead to.
   goals: List<Position> = [],
   positions_seen: Int = 0,
-  // How often a turned copy of a position saved it from being searched.
+  // How often a turned copy of a position saved it from being searched. The two have to differ on
+  // a ball that's held still.
   copies_recognized: Int = 0,
 }
 
@@ -39,12 +40,12 @@ pub fn Evaluation.good_moves(self, start: Position) -> List<Unit> {
   start.moves().filter(move => @goals.has(turning.standard(start.after(move))))
 }
 
-// Where each move leads, with turned copies counted once.
+// Where each move leads, leaving out any turned copy of an earlier reply.
 pub fn distinct_replies(start: Position) -> List<Position> {
-  var replies = List<Position>()
+  var replies = List<Position>(), forms = Set<Position>()
   for move in start.moves() {
-    reply = turning.standard(start.after(move))
-    if not replies.has(reply) { replies.push(reply) }
+    reply = start.after(move)
+    if forms.add(turning.standard(reply)) { replies.push(reply) }
   }
 
   replies
@@ -52,13 +53,16 @@ pub fn distinct_replies(start: Position) -> List<Position> {
 
 const beyond_any_score = 10_000
 
-// The score of a position at one depth lies from `low` to `high`. `seen_as` is the way that the
-// ball was turned when that was found.
+// The score of a position at one depth lies from `low` to `high`. `seen_as` is the turned copy
+// that it was found for, on the ball held still.
 data Bounds { low: Int, high: Int, seen_as: Position }
 
 data Search {
   budget: Int,
   known: Map<(Position, Int), Bounds> = Map(),
+  // Each reply to the start is searched in its standard form. This turn takes what follows the
+  // current one back to a ball that's been held still since the start.
+  turn_back: Turn = 0,
   positions_seen: Int = 0,
   copies_recognized: Int = 0,
 }
@@ -74,11 +78,12 @@ fn deepen(start: Position, effort: Effort) -> Evaluation {
   }
 
   score = replies.first()?.score else estimate(start)
+  good = replies.filter(reply => reply.score >= score - effort.slack)
   Evaluation {
     score,
     depth,
     is_exact: depth == longest_finish(start),
-    goals: replies.filter(reply => reply.score >= score - effort.slack).map(reply => reply.reached),
+    goals: good.map(reply => turning.standard(reply.reached)),
     positions_seen: search.positions_seen,
     copies_recognized: search.copies_recognized,
   }
@@ -96,7 +101,8 @@ fn Search.rank(edit self, replies: [Reply], depth: Int, slack: Int) -> List<Repl
   var ranked = List<Reply>(), best = -beyond_any_score
   for reply in replies {
     floor = best - slack - 1
-    score = -(try @score(reply.reached, depth, -beyond_any_score, -floor))
+    @turn_back = turning.turn_back_to(reply.reached)
+    score = -(try @score(turning.standard(reply.reached), depth, -beyond_any_score, -floor))
     ranked.push(Reply { ..reply, score })
     best = max(best, score)
   }
@@ -114,10 +120,11 @@ fn Search.score(edit self, at: Position, depth: Int, floor: Int, ceiling: Int) -
   if @positions_seen > @budget { return none }
 
   key = (turning.standard(at), depth)
+  held_still = turning.turned(at, @turn_back)
   var bounds = @known.get(key)
-    else Bounds { low: -beyond_any_score, high: beyond_any_score, seen_as: at }
+    else Bounds { low: -beyond_any_score, high: beyond_any_score, seen_as: held_still }
   if bounds.low == bounds.high or bounds.low >= ceiling or bounds.high <= floor {
-    if bounds.seen_as != at { @copies_recognized += 1 }
+    if bounds.seen_as != held_still { @copies_recognized += 1 }
     return if bounds.high <= floor { bounds.high } else { bounds.low }
   }
 

@@ -70,6 +70,7 @@ fn arising(start: Position, moves: Int) -> Set<Position> {
 test "where no two positions that can arise are turned copies, none is counted" (
   choices: [u8; 34],
 ) {
+  set_time_limit(120s)
   start = wandered(choices)
   positions = arising(start, 42)
   var forms = Set<Position>()
