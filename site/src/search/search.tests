@@ -90,6 +90,20 @@ test "a position that may stand in for another can arise on the ball, held still
   }
 }
 
+test "a position isn't its own turned copy, even if a copy was searched before it" {
+  one = played("AB AC AD")
+  other = turning.turned(one, 7)
+  var search = Search { budget: 10_000_000 }
+
+  // The first of these leaves only a bound, so the second is searched, and stands in for the third.
+  _ = search.score(one, 2, -beyond_any_score, 1 - beyond_any_score)
+  _ = search.score(other, 2, -beyond_any_score, beyond_any_score)
+  _ = search.score(other, 2, -beyond_any_score, beyond_any_score)
+  expect search.copies_recognized == 0
+  _ = search.score(one, 2, -beyond_any_score, beyond_any_score)
+  expect search.copies_recognized == 1
+}
+
 test "every bound that the search remembers is true" (choices: [u8; 26]) {
   set_time_limit(120s)
   var search = Search { budget: 10_000_000 }
