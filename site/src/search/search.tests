@@ -104,6 +104,42 @@ test "a position isn't its own turned copy, even if a copy was searched before i
   expect search.copies_recognized == 1
 }
 
+// A question about one of three turned copies, with a window that's near their true score.
+type Few = Int where 0 <= it <= 2
+data Question { turn: Few, below: Few, width: Few }
+
+// What searching one of the copies showed.
+data Lesson { at: Position, low: Int, high: Int }
+
+fn is_answered_by(lessons: [Lesson], floor: Int, ceiling: Int) -> Bool {
+  lessons.any(one => {
+    one.high <= floor or one.low >= ceiling or lessons.any(other => one.low == other.high)
+  })
+}
+
+test "a skip counts when it's owed to other copies, and not to itself" (questions: [Question; 8]) {
+  start = played("AB AC AD")
+  truth = plain_score(start, 2)
+  var search = Search { budget: 10_000_000 }, lessons = List<Lesson>()
+  for question in questions {
+    at = turning.turned(start, question.turn)
+    floor = truth - question.below
+    ceiling = floor + 1 + question.width
+    (seen, copies) = (search.positions_seen, search.copies_recognized)
+    score = search.score(at, 2, floor, ceiling) else panic("over budget")
+    (is_skipped, is_counted) = (search.positions_seen == seen, search.copies_recognized > copies)
+
+    expect is_skipped == is_answered_by(lessons, floor, ceiling)
+    others = lessons.filter(lesson => lesson.at != at)
+    if is_counted { expect is_answered_by(others, floor, ceiling) }
+    if others == lessons { expect is_counted == is_skipped }
+    if is_skipped { continue }
+    low = if score > floor { score } else { -beyond_any_score }
+    high = if score < ceiling { score } else { beyond_any_score }
+    lessons.push(Lesson { at, low, high })
+  }
+}
+
 test "every bound that the search remembers is true" (choices: [u8; 26]) {
   set_time_limit(120s)
   var search = Search { budget: 10_000_000 }
