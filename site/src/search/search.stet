@@ -53,9 +53,18 @@ pub fn distinct_replies(start: Position) -> List<Position> {
 
 const beyond_any_score = 10_000
 
-// The score of a position at one depth lies from `low` to `high`. `seen_as` is the turned copy
-// that it was found for, on the ball held still.
-data Bounds { low: Int, high: Int, seen_as: Position }
+// `seen_as` is the turned copy that was searched to find this bound, on the ball held still.
+data Bound { score: Int, seen_as: Position }
+
+// The score of a position at one depth lies from `low` to `high`.
+data Bounds { low: Bound, high: Bound }
+
+// The bounds that together stand in for a search. It's empty if one is still needed.
+fn Bounds.stand_ins(self, floor: Int, ceiling: Int) -> List<Bound> {
+  if @high.score <= floor { return [@high] }
+  if @low.score >= ceiling { return [@low] }
+  if @low.score == @high.score { [@low, @high] } else { [] }
+}
 
 data Search {
   budget: Int,
@@ -121,16 +130,20 @@ fn Search.score(edit self, at: Position, depth: Int, floor: Int, ceiling: Int) -
 
   key = (turning.standard(at), depth)
   held_still = turning.turned(at, @turn_back)
-  var bounds = @known.get(key)
-    else Bounds { low: -beyond_any_score, high: beyond_any_score, seen_as: held_still }
-  if bounds.low == bounds.high or bounds.low >= ceiling or bounds.high <= floor {
-    if bounds.seen_as != held_still { @copies_recognized += 1 }
-    return if bounds.high <= floor { bounds.high } else { bounds.low }
+  var bounds = @known.get(key) else Bounds {
+    low: Bound { score: -beyond_any_score, seen_as: held_still },
+    high: Bound { score: beyond_any_score, seen_as: held_still },
+  }
+
+  stand_ins = bounds.stand_ins(floor, ceiling)
+  if stand_ins.first() is some(answer) {
+    if stand_ins.all(bound => bound.seen_as != held_still) { @copies_recognized += 1 }
+    return answer.score
   }
 
   best = try @score_moves(at, depth, floor, ceiling)
-  if best > floor { bounds.low = best }
-  if best < ceiling { bounds.high = best }
+  if best > floor { bounds.low = Bound { score: best, seen_as: held_still } }
+  if best < ceiling { bounds.high = Bound { score: best, seen_as: held_still } }
   @known[key] = bounds
   best
 }

@@ -86,7 +86,9 @@ test "a position that may stand in for another can arise on the ball, held still
   var search = Search { budget: 10_000_000 }
   _ = search.rank(distinct_replies(start).map(reached => Reply { reached }), 3, 0)
   for key, bounds in search.known {
-    expect positions.has(bounds.seen_as) and turning.standard(bounds.seen_as) == key.0
+    for bound in [bounds.low, bounds.high] {
+      expect positions.has(bound.seen_as) and turning.standard(bound.seen_as) == key.0
+    }
   }
 }
 
@@ -145,6 +147,6 @@ test "every bound that the search remembers is true" (choices: [u8; 26]) {
   var search = Search { budget: 10_000_000 }
   _ = search.score(wandered(choices), 4, -beyond_any_score, beyond_any_score)
   for key, bounds in search.known {
-    expect bounds.low <= plain_score(key.0, key.1) <= bounds.high
+    expect bounds.low.score <= plain_score(key.0, key.1) <= bounds.high.score
   }
 }
