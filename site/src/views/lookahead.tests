@@ -96,3 +96,19 @@ test "on an empty ball turned copies are real, and a hint sees seven moves ahead
   expect said[2].to_int() is some(depth) and depth >= 7
   expect said[4].replace(",", "").to_int() is some(copies) and copies > 0
 }
+
+test "a hint says when its move is a pull" {
+  said = hint_after(
+    "BC BF FJ GH GK GL AC DI IL KL CD IJ EI JK BF EJ HI CG AD "
+      + "AF AF AE AF EF AE FK DH HL DE CH JL GK BG GK AB AE BF"
+  )
+  expect said[..2] == ["Try pulling out BF.", "With best play, Indigo wins 7 to 5."]
+}
+
+test "a hint says when a move that's as good is a pull" {
+  said = hint_after(
+    "BK JK BC GL AF HL IJ DI BF BC AC AD GH DE CH JL FK CD "
+      + "FJ AE KL CG CD AF EJ DH BC BG AB IL AF EI HI EF CD"
+  )
+  expect said[..2] == ["Try GK. Pulling out KL is as good.", "With best play, Coral wins 7 to 5."]
+}
