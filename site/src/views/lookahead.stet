@@ -1,5 +1,6 @@
 // What the search makes of the position.
 import ../rules/ball { Unit }
+import ../rules/position { Position }
 import ../search/estimate { point_worth }
 import ../search/search { Evaluation }
 import ../state/advice { Hint }
@@ -32,7 +33,7 @@ fn verdict(found: Evaluation, mover: Str, rival: Str) -> Text {
   if lead < 0.25 { "It looks even." } else { "{leader} looks {lead.to_fixed(1)} points ahead." }
 }
 
-fn suggestion(moves: [Unit]) -> Text {
+fn suggestion(at: Position, moves: [Unit]) -> Text {
   others = moves[1..].map(ball.unit_name)
   "Try {ball.unit_name(moves[0])}." + match others.size {
     0 => ""
@@ -57,7 +58,7 @@ pub view Lookahead() {
 view Findings(hint: Hint) {
   mover = hint.asked_at.mover
 
-  <p class="suggestion">{suggestion(hint.moves)}</p>
+  <p class="suggestion">{suggestion(hint.asked_at, hint.moves)}</p>
   <p class="verdict">
     {verdict(hint.found, session.name_of(mover), session.name_of(mover.rival()))}
   </p>

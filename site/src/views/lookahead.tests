@@ -7,8 +7,33 @@ with test_tabs
 expect verdict(Evaluation { score: -144 }, "Coral", "Indigo") == "Indigo looks 1.5 points ahead."
 expect verdict(Evaluation { score: 20 }, "Coral", "Indigo") == "It looks even."
 expect verdict(Evaluation { is_exact: true }, "Coral", "Indigo") == "With best play, it’s a draw."
-expect suggestion([0, 1, 2]) == "Try AB. AC and AD are as good."
-expect suggestion(ball.units) == "Try AB. 29 others are as good."
+expect suggestion(Position {}, [0, 1, 2]) == "Try AB. AC and AD are as good."
+expect suggestion(Position {}, ball.units) == "Try AB. 29 others are as good."
+
+type Picks = List<u8> where 1 <= it.size <= 4
+
+test "a suggestion's words mean just its moves, in order" (choices: [u8; 6], picks: Picks) {
+  at = examples.wandered(choices)
+  pulls = at.moves().filter(move => at.slots[move].is_filled())
+  inserts = at.moves().filter(move => not pulls.has(move))
+  moves = picks.map(pick => {
+    kind = if pick % 2 == 1 and not pulls.is_empty() { pulls } else { inserts }
+    kind[Int(pick) / 2 % kind.size]
+  })
+
+  // Read it as a person would. A bare name is an insert, and a name after "pulling out" is a pull.
+  var meant = List<(Unit, Bool)>()
+  for sentence in suggestion(at, moves).split_text(". ") {
+    expect sentence[0] is 'A'..='Z' and not sentence[1..].contains("Pulling")
+    words = sentence.upper_ascii().replace(",", "").replace(".", "").words().list()
+    for place, word in words {
+      unit = ball.unit_named(word) else continue
+      meant.push((unit, words[..place].join(" ").ends_with("PULLING OUT")))
+    }
+  }
+
+  expect meant == moves.map(move => (move, pulls.has(move)))
+}
 
 fn ask(tab: BrowserTab) {
   tab.click("Hint")
