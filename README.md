@@ -28,6 +28,8 @@ The brief left these open, so they're this page's choices:
 - Six points each is a draw. That's common between equals: the computer draws about half to three
   quarters of its games against itself.
 
+A hint names an insert by its unit, as in "Try GK", and every pull as "pulling out BF".
+
 A hint's **Turned copies skipped** counts the times that the search skipped a position because it had
 already weighed a turned copy: a different position on the ball, held still, that a turn makes the
 same. A position that's reached again by other moves is skipped too, but isn't counted. Copies among

@@ -33,12 +33,19 @@ fn verdict(found: Evaluation, mover: Str, rival: Str) -> Text {
   if lead < 0.25 { "It looks even." } else { "{leader} looks {lead.to_fixed(1)} points ahead." }
 }
 
+fn move_name(at: Position, move: Unit) -> Text {
+  name = ball.unit_name(move)
+  if at.ruling(move) == :pull { "pulling out {name}" } else { name }
+}
+
+fn capitalized(words: Str) -> Text { words[..1].upper_ascii() + words[1..] }
+
 fn suggestion(at: Position, moves: [Unit]) -> Text {
-  others = moves[1..].map(ball.unit_name)
-  "Try {ball.unit_name(moves[0])}." + match others.size {
+  others = moves[1..].map(move => move_name(at, move))
+  "Try {move_name(at, moves[0])}." + match others.size {
     0 => ""
-    1 => " {others[0]} is as good."
-    2..=3 => " {news.listed(others)} are as good."
+    1 => " {capitalized(others[0])} is as good."
+    2..=3 => " {capitalized(news.listed(others))} are as good."
     else => " {others.size} others are as good."
   }
 }

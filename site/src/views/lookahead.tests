@@ -10,6 +10,11 @@ expect verdict(Evaluation { is_exact: true }, "Coral", "Indigo") == "With best p
 expect suggestion(Position {}, [0, 1, 2]) == "Try AB. AC and AD are as good."
 expect suggestion(Position {}, ball.units) == "Try AB. 29 others are as good."
 
+expect suggestion(examples.played("AB CH KL"), examples.units("AC AB AD KL"))
+  == "Try AC. Pulling out AB, AD and pulling out KL are as good."
+
+expect suggestion(examples.played("AB"), ball.units) == "Try pulling out AB. 29 others are as good."
+
 type Picks = List<u8> where 1 <= it.size <= 4
 
 test "a suggestion's words mean just its moves, in order" (choices: [u8; 6], picks: Picks) {
