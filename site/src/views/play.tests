@@ -1,5 +1,6 @@
 import test_tabs { BoundingBox, BrowserTab, css, wait }
 import ../driver { resume_game, the_ball, the_map }
+import ../rules/examples
 
 with test_tabs
 
@@ -45,4 +46,32 @@ test "a phone held sideways shows the game at once, and scrolls down to the rest
   }
 
   expect unseen == []
+}
+
+test "every size of phone, held sideways, shows every stage of a game at once" {
+  set_time_limit(120s)
+  (moves, against) = each(
+    ("", "friend"),
+    ("", "dragon"),
+    ("AB", "dragon"),
+    (examples.one_slot_left, "friend"),
+    (examples.seven_to_five, "dragon"),
+  )
+  tab = resume_game(moves, against: against)
+  for width in [568, 667, 740, 844, 960] {
+    for height in [320, 360, 390, 440, 480] {
+      tab.resize(width, height)
+      expect_game_in_view(tab, width, height)
+    }
+  }
+}
+
+test "the scores are above the ball on an upright phone, and beside it on a desktop" {
+  tab = resume_game("AB AC AD AD")
+  tab.resize(390, 844)
+  above = tab.bounding_box(css(".scores"))
+  expect above.y + above.height <= tab.bounding_box(the_ball).y
+  tab.resize(1280, 800)
+  beside = tab.bounding_box(css(".scores"))
+  expect beside.x + beside.width <= tab.bounding_box(the_ball).x
 }
