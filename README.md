@@ -18,7 +18,9 @@ It's written in Stet, whose pages are experimental. It has been tried only in Ch
 
 Drag the ball to turn it, and click a unit on the ball or on the flat map to play it. With a finger,
 tap once to inspect and again to play. With a keyboard, Tab to the ball and use the arrows and Enter.
-T turns the ball over, U undoes and H gives a hint. The game is kept in your browser.
+T turns the ball over, U undoes and H gives a hint. The game is kept in your browser. On a phone
+held sideways, the ball, whose turn it is and both scores show together, in a window as small as
+568 by 320. Scroll down for the rest.
 
 The brief left these open, so they're this page's choices:
 

@@ -92,6 +92,22 @@ figcaption { margin-top: 0.25rem; color: var(--soft-ink); font-size: 0.8rem; tex
   .survey figure { order: 1 }
 }
 
+/* A phone held sideways. The ball is beside the scores, as tall as the room under the masthead. */
+@media screen and (orientation: landscape) and (35rem <= width <= 60rem) and (max-height: 32rem) {
+  .masthead { min-height: 3rem }
+
+  .play, .play.finished {
+    --picture-width: clamp(260px, 100svh - 3.5rem, 50vw);
+    grid-template:
+      "scores stage" auto
+      "advice stage" 1fr
+      "survey survey" auto
+      / minmax(0, 1fr) var(--picture-width);
+  }
+
+  .stage, .survey figure { justify-self: center; width: min(100%, var(--picture-width)) }
+}
+
 @media print {
   html, body { background: none }
   .masthead button { display: none }

@@ -44,3 +44,8 @@ small { color: var(--soft-ink); font: 0.85rem var(--font-sans) }
   .pulls { grid-column: 1 / 3 }
   .claims { display: none }
 }
+
+/* A phone held sideways, as in style.css. */
+@media screen and (orientation: landscape) and (35rem <= width <= 60rem) and (max-height: 32rem) {
+  .player { grid-column: 1 / 3 }
+}
