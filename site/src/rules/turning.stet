@@ -38,14 +38,7 @@ pub fn turned(start: Position, turn: Turn) -> Position {
 pub fn standard(start: Position) -> Position { turned(start, first_turn(start.slots)) }
 
 // A turn that takes a position's standard form back to the position.
-pub fn turn_back_to(start: Position) -> Turn {
-  form = standard(start)
-  for turn in 0..turn_count {
-    if turned(form, turn) == start { return turn }
-  }
-
-  panic("any turn can be undone")
-}
+pub fn turn_back_to(start: Position) -> Turn { arithmetic.rest[first_turn(start.slots)][0] }
 
 fn first_turn(slots: Slots) -> Turn {
   claim every turn: Turn { spelling(slots, result) <= spelling(slots, turn) }
@@ -88,4 +81,10 @@ pub proof fn copies_share_a_standard_form(start: Position, turn: Turn) {
   (mine, theirs) = (first_turn(start.slots), first_turn(other.slots))
   turns_combine(arithmetic, start, turn, theirs)
   turns_complete(arithmetic, start, turn, mine)
+}
+
+pub proof fn a_standard_form_turns_back(start: Position) {
+  claim turned(standard(start), turn_back_to(start)) == start
+
+  turns_undo(arithmetic, start, first_turn(start.slots))
 }

@@ -1,13 +1,17 @@
-// The lemmas behind `copies_share_a_standard_form`, which say that the turns form a group.
+// The table and the lemmas which say that the turns form a group.
 part of turning
 
 // Turning by `one` and then by `another` comes to `combined[one][another]`, and `rest[one][whole]`
-// is the turn that's left to make up `whole`. The build checks both rules for every pair of turns.
+// is the turn that's left to make up `whole`. The build checks both rules for every pair of turns,
+// and that turn 0 moves nothing.
 type Arithmetic { combined: List<List<Turn>>, rest: List<List<Turn>> }
-  where is_square(combined) and is_square(rest) and turns.all(one => turns.all(another => {
-    sources[combined[one][another]] == sources_of_both(one, another)
-      and combined[one][rest[one][another]] == another
-  }))
+  where is_square(combined)
+    and is_square(rest)
+    and turns.all(one => turns.all(another => {
+      sources[combined[one][another]] == sources_of_both(one, another)
+        and combined[one][rest[one][another]] == another
+    }))
+    and ball.units.all(unit => sources[0][unit] == unit)
 
 const turns: List<Turn> = List.filled_by(turn_count, turn => turn)
 const arithmetic: Arithmetic = find_arithmetic()
@@ -46,4 +50,11 @@ proof fn turns_complete(known: Arithmetic, start: Position, one: Turn, whole: Tu
   prove turns[one] == one and turns[whole] == whole
 
   turns_combine(known, start, one, known.rest[one][whole])
+}
+
+proof fn turns_undo(known: Arithmetic, start: Position, one: Turn) {
+  claim turned(turned(start, one), known.rest[one][0]) == start
+
+  turns_complete(known, start, one, 0)
+  prove every unit: Unit { ball.units[unit] == unit and sources[0][unit] == unit }
 }
