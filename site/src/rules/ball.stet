@@ -80,8 +80,55 @@ const has_two_points_a_unit: Bool = units.all(unit => {
 const has_five_units_a_point: Bool =
   points.all(point => { units.count(unit => units_at[point].has(unit)) == 5 })
 
-pub proof fn each_unit_belongs_to_exactly_two_points() {
+const has_two_flaps_a_unit: Bool =
+  units.all(unit => { units.count(other => tucks_into(unit, other)) == 2 })
+
+pub spec fn belongs_to(unit: Unit, point: Point) -> Bool {
+  point == ends[unit].0 or point == ends[unit].1
+}
+
+pub proof fn each_unit_belongs_to_exactly_two_points(unit: Unit, point: Point) {
   claim ends.size == 30 and has_two_points_a_unit
+  claim ends[unit].0 != ends[unit].1 and units_at[point].has(unit) == belongs_to(unit, point)
 }
 
 pub proof fn units_meet_in_fives() { claim units_at.size == 12 and has_five_units_a_point }
+
+// At each of a unit's two points, it's held by the next unit counterclockwise, and by no other.
+pub proof fn a_unit_is_held_at_each_end(unit: Unit, other: Unit) {
+  claim holders[unit].0 != holders[unit].1
+  claim tucks_into(other, unit)
+    == (follows(ends[unit].0, unit, other) or follows(ends[unit].1, unit, other))
+}
+
+spec fn follows(point: Point, unit: Unit, next: Unit) -> Bool {
+  any place in 0..5 {
+    units_at[point][place] == unit and units_at[point][(place + 1) % 5] == next
+  }
+}
+
+// As on real paper, a unit has two flaps, and the units chase each other round each peak in threes.
+// A ring that was written clockwise would break this.
+pub proof fn units_chase_each_other_in_threes(unit: Unit, other: Unit) {
+  claim has_two_flaps_a_unit
+  claim if tucks_into(other, unit) {
+    not tucks_into(unit, other)
+      and (tucks_into(unit, holders[other].0) or tucks_into(unit, holders[other].1))
+  }
+}
+
+// Counting along a list with no repeats comes to the same as picking it out of all thirty.
+pub proof fn counting_some_units(listed: [Unit], test: fn(Unit) -> Bool) {
+  require listed.all_distinct(unit => unit)
+  claim listed.count(test) == units.count(unit => listed.has(unit) and test(unit))
+
+  last = listed.last() else return
+  rest = listed[..listed.size - 1]
+  counting_some_units(rest, test)
+  count_differs_at(
+    units,
+    last,
+    unit => listed.has(unit) and test(unit),
+    unit => rest.has(unit) and test(unit),
+  )
+}

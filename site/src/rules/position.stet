@@ -8,6 +8,8 @@ pub type Pulls = Int where 0 <= it <= pulls_each
 pub type Player = first | second
 
 pub fn Player.rival(self) -> Player {
+  claim result != self
+
   if self == :first { :second } else { :first }
 }
 
@@ -15,13 +17,21 @@ pub fn Player.rival(self) -> Player {
 pub type Slot = open | barred | loose(Player) | locked(Player)
 
 pub fn Slot.owner(self) -> Player? {
+  claim every player: Player {
+    (result == player) == (self == :loose(player) or self == :locked(player))
+  }
+
   match self {
     :loose(player) | :locked(player) => player
     :open | :barred => none
   }
 }
 
-pub fn Slot.is_filled(self) -> Bool { self is :loose(_) | :locked(_) }
+pub fn Slot.is_filled(self) -> Bool {
+  claim result == (@owner() is not none)
+
+  self is :loose(_) | :locked(_)
+}
 
 pub type Slots = [Slot; unit_count]
 
@@ -36,12 +46,18 @@ pub fn Position.pulls_left(self, player: Player) -> Pulls {
   if player == :first { @first_pulls } else { @second_pulls }
 }
 
-pub fn Position.is_complete(self) -> Bool { @slots.all(slot => slot.is_filled()) }
+pub fn Position.is_complete(self) -> Bool {
+  claim result == every unit: Unit { @slots[unit].is_filled() }
+
+  @slots.all(slot => slot.is_filled())
+}
 
 // A move only has to name a unit, since what's in that slot decides what happens.
 pub type Ruling = insert | pull | is_locked | is_own | is_barred | no_pulls
 
 pub fn Position.ruling(self, unit: Unit) -> Ruling {
+  claim (result == :insert) == (@slots[unit] == :open)
+
   match @slots[unit] {
     :open => :insert
     :barred => :is_barred
@@ -58,10 +74,18 @@ pub fn Position.allows(self, unit: Unit) -> Bool {
   @ruling(unit) is :insert | :pull
 }
 
-pub fn Position.moves(self) -> List<Unit> { ball.units.filter(unit => @allows(unit)) }
+pub fn Position.moves(self) -> List<Unit> {
+  // Every move that's allowed is listed, once, and no other is.
+  claim every unit: Unit { result.has(unit) == @allows(unit) }
+  claim result.all_distinct(unit => unit)
+
+  ball.units.filter(unit => @allows(unit))
+}
 
 // How many of the two neighbors that tuck into this slot are there.
 pub fn flaps_at(slots: Slots, unit: Unit) -> Int {
+  claim result == ball.units.count(it => ball.tucks_into(it, unit) and slots[it].is_filled())
+
   (one, other) = ball.holders[unit]
   Int(slots[one].is_filled()) + Int(slots[other].is_filled())
 }
@@ -128,6 +152,25 @@ pub fn Position.share(self, point: Point, player: Player) -> Int {
   ball.units_at[point].count(unit => @slots[unit].owner() == player)
 }
 
+// A share counts each of the player's units that ends at the point, once, and no other.
+pub proof fn a_share_counts_the_units_at_a_point(at: Position, point: Point, player: Player) {
+  claim at.share(point, player)
+    == ball.units.count(unit => ball.belongs_to(unit, point) and at.slots[unit].owner() == player)
+
+  ball.counting_some_units(ball.units_at[point], unit => at.slots[unit].owner() == player)
+  prove every unit: Unit {
+    ball.units_at[point].has(unit) == ball.belongs_to(unit, point)
+  } by {
+    ball.each_unit_belongs_to_exactly_two_points(unit, point)
+  }
+
+  count_same(
+    ball.units,
+    unit => ball.units_at[point].has(unit) and at.slots[unit].owner() == player,
+    unit => ball.belongs_to(unit, point) and at.slots[unit].owner() == player,
+  )
+}
+
 // A claim lasts only as long as its majority does, so a pull can undo it.
 pub fn Position.claimant(self, point: Point) -> Player? {
   claim every player: Player { (result == player) == (@share(point, player) >= 3) }
@@ -146,5 +189,13 @@ pub fn Position.is_sealed(self, point: Point) -> Bool {
 }
 
 pub fn Position.score(self, player: Player) -> Int {
+  claim result == range_list(0, 12).count(point => @share(point, player) >= 3)
+
   ball.points.count(point => @claimant(point) == player)
+}
+
+// No point counts for both players, and on a complete ball none is left out.
+pub proof fn the_scores_share_twelve_points(at: Position) {
+  claim at.score(:first) + at.score(:second) <= 12
+  claim if at.is_complete() { at.score(:first) + at.score(:second) == 12 }
 }
