@@ -3,10 +3,15 @@ import ./ball { Unit }
 import ./position { Player, Position }
 
 pub type Game { pub readonly moves: List<Unit> = [], pub readonly now: Position = Position {} }
+  claim Position {}.after_all(@moves) == @now
 
 pub type Outcome = won(Player) | drawn
 
 pub fn Game.new(moves: [Unit]) -> Game {
+  // It keeps the moves up to the first that isn't allowed.
+  claim result.moves.size <= moves.size and result.moves == moves[..result.moves.size]
+  claim result.moves.size == moves.size or not result.now.allows(moves[result.moves.size])
+
   var game = Game {}
   game.play(moves)
   game
@@ -19,7 +24,14 @@ fn Game.play(edit self, moves: [Unit]) {
     if old @now.slots[unit] is :locked(_) { @now.slots[unit] == old @now.slots[unit] }
   }
 
-  for move in moves {
+  claim any played in 0..=moves.size {
+    @moves == old @moves + moves[..played]
+      and (played == moves.size or not @now.allows(moves[played]))
+  }
+
+  for done, move in moves {
+    invariant @moves == old @moves + moves[..done]
+
     if not @now.allows(move) { return }
     @now = @now.after(move)
     @moves.push(move)
@@ -49,4 +61,18 @@ pub fn Game.before_last_move_by(self, player: Player) -> List<Unit>? {
 pub proof fn play_can_always_go_on(start: Position, move: Unit) {
   require start.allows(move) and not start.is_complete()
   claim start.after(move).is_complete() or any unit: Unit { start.after(move).slots[unit] == :open }
+}
+
+pub proof fn a_game_ends_within_42_moves(game: Game) {
+  claim game.now.is_lawful() and game.moves.size <= 42
+
+  // There's a move for as long as the ball is unfinished, and then each player has fifteen units.
+  claim game.now.moves().is_empty() == game.now.is_complete()
+  claim if game.now.is_complete() {
+    every player: Player { game.now.units_of(player) == 15 }
+  }
+
+  position.an_empty_ball_is_lawful()
+  position.no_game_outlasts_the_longest_finish(Position {}, game.moves)
+  position.play_stops_when_the_ball_is_complete(game.now)
 }

@@ -13,6 +13,12 @@ test "whoever has more points on the finished ball wins" {
   expect Game(moves[..29]).outcome() is none
 }
 
+test "a game in which every pull is spent takes all 42 moves" {
+  game = Game(units(examples.one_slot_left + " KL"))
+  expect Position {}.longest_finish() == 42
+  expect game.moves.size == 42 and game.outcome() == Outcome.won(:first)
+}
+
 test "answering each unit with its opposite draws" {
   moves =
     "AB IL AC JL AD KL AE GL AF HL BC IJ CD JK DE GK EF GH BF HI BG EI CG EJ CH FJ DH FK DI BK"

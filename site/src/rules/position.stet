@@ -1,6 +1,8 @@
 // The rules of play: what a move does, and who has claimed what.
 import ./ball { Point, Unit, unit_count }
 
+part position_proof
+
 pub const pulls_each = 3
 pub const units_to_claim = 3
 
@@ -93,6 +95,7 @@ pub fn flaps_at(slots: Slots, unit: Unit) -> Int {
 pub fn Position.after(self, move: Unit) -> Position {
   require @allows(move)
   spec is_pull = @slots[move].is_filled()
+  claim never panics
 
   // A locked unit is never removed, loosened or recolored.
   claim every unit: Unit {
@@ -198,4 +201,50 @@ pub fn Position.score(self, player: Player) -> Int {
 pub proof fn the_scores_share_twelve_points(at: Position) {
   claim at.score(:first) + at.score(:second) <= 12
   claim if at.is_complete() { at.score(:first) + at.score(:second) == 12 }
+}
+
+// The most moves that can be left. Each pull takes a move, and another to fill its slot again.
+pub fn Position.longest_finish(self) -> Int {
+  claim 0 <= result <= 42 and (result == 0) == @is_complete()
+
+  gaps = @slots.count(slot => not slot.is_filled())
+  if gaps == 0 { 0 } else { gaps + 2 * (@first_pulls + @second_pulls) }
+}
+
+pub spec fn Position.units_of(self, player: Player) -> Int {
+  @slots.count(slot => slot.owner() == player)
+}
+
+// What's true of every position in a game, though not of every value of the type.
+pub spec fn Position.is_lawful(self) -> Bool {
+  is_settled = every unit: Unit {
+    if @slots[unit] is :loose(_) { flaps_at(@slots, unit) < 2 }
+  }
+
+  has_room = @is_complete() or any unit: Unit { @slots[unit] == :open }
+  is_settled and has_room and @units_of(:first) - @units_of(:second) == Int(@mover == :second)
+}
+
+// Where a run of moves leads, or none if one of them isn't allowed.
+pub spec fn Position.after_all(self, moves: [Unit]) -> Position? {
+  last = moves.last() else return self
+  before = try @after_all(moves[..moves.size - 1])
+  if before.allows(last) { before.after(last) } else { none }
+}
+
+// However it's played from here, a game has no more moves than `longest_finish` gives.
+pub proof fn no_game_outlasts_the_longest_finish(start: Position, moves: [Unit]) {
+  require start.is_lawful()
+  claim if start.after_all(moves) is some(end) {
+    end.is_lawful() and moves.size + end.longest_finish() <= start.longest_finish()
+  }
+
+  last = moves.last() else return
+  no_game_outlasts_the_longest_finish(start, moves[..moves.size - 1])
+  before = start.after_all(moves[..moves.size - 1]) else return
+  if before.allows(last) {
+    play_stops_when_the_ball_is_complete(before)
+    a_move_keeps_the_law(before, last)
+    a_move_brings_the_end_nearer(before, last)
+  }
 }

@@ -81,7 +81,7 @@ data Reply { reached: Position, score: Int = 0 }
 fn deepen(start: Position, effort: Effort) -> Evaluation {
   var search = Search { budget: effort.budget }
   var replies = distinct_replies(start).map(reached => Reply { reached }), depth = 0
-  while depth < min(effort.most_depth, longest_finish(start)) {
+  while depth < min(effort.most_depth, start.longest_finish()) {
     replies = search.rank(replies, depth, effort.slack) else break
     depth += 1
   }
@@ -91,17 +91,11 @@ fn deepen(start: Position, effort: Effort) -> Evaluation {
   Evaluation {
     score,
     depth,
-    is_exact: depth == longest_finish(start),
+    is_exact: depth == start.longest_finish(),
     goals: good.map(reply => turning.standard(reply.reached)),
     positions_seen: search.positions_seen,
     copies_recognized: search.copies_recognized,
   }
-}
-
-// Each pull takes a move, and another to fill its slot again.
-fn longest_finish(start: Position) -> Int {
-  gaps = start.slots.count(slot => not slot.is_filled())
-  if gaps == 0 { 0 } else { gaps + 2 * (start.first_pulls + start.second_pulls) }
 }
 
 // Scores the replies and puts the best first, or gives none if the budget runs out. Only those

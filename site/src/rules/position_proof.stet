@@ -1,0 +1,53 @@
+// Lemmas which say that each move keeps a position lawful, and brings the end nearer.
+part of position
+
+pub proof fn an_empty_ball_is_lawful() { claim Position {}.is_lawful() }
+
+pub proof fn a_move_keeps_the_law(at: Position, move: Unit) {
+  require at.is_lawful() and at.allows(move)
+  claim at.after(move).is_lawful()
+
+  play_stops_when_the_ball_is_complete(at)
+  a_move_changes_one_count(at, move, at.mover)
+  a_move_changes_one_count(at, move, at.mover.rival())
+}
+
+pub proof fn a_move_brings_the_end_nearer(at: Position, move: Unit) {
+  require at.allows(move) and not at.is_complete()
+  claim at.after(move).longest_finish() < at.longest_finish()
+
+  counts_differ_by_one_slot(at.slots, at.after(move).slots, move, slot => not slot.is_filled())
+}
+
+// Nobody is stuck before the end, and at the end every unit is locked, with fifteen to each player.
+pub proof fn play_stops_when_the_ball_is_complete(at: Position) {
+  require at.is_lawful()
+  claim at.moves().is_empty() == at.is_complete()
+  claim if at.is_complete() {
+    every unit: Unit { at.slots[unit] is :locked(_) }
+  }
+
+  claim if at.is_complete() { at.units_of(:first) == 15 and at.units_of(:second) == 15 }
+
+  if at.moves().first() is some(move) { prove at.allows(move) }
+  a_filled_slot_has_one_owner(at.slots)
+}
+
+proof fn a_move_changes_one_count(at: Position, move: Unit, player: Player) {
+  require at.allows(move)
+  claim at.after(move).units_of(player) - at.units_of(player)
+    == Int(at.after(move).slots[move].owner() == player) - Int(at.slots[move].owner() == player)
+
+  counts_differ_by_one_slot(at.slots, at.after(move).slots, move, slot => slot.owner() == player)
+}
+
+proof fn counts_differ_by_one_slot(one: [Slot], other: [Slot], place: Int, test: fn(Slot) -> Bool) {
+  require one.size == other.size and 0 <= place < one.size
+  require every i in 0..one.size { i == place or test(one[i]) == test(other[i]) }
+  claim one.count(test) - Int(test(one[place])) == other.count(test) - Int(test(other[place]))
+}
+
+proof fn a_filled_slot_has_one_owner(slots: [Slot]) {
+  claim slots.count(slot => slot.owner() == :first) + slots.count(slot => slot.owner() == :second)
+    == slots.count(slot => slot.is_filled())
+}
