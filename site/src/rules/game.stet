@@ -1,5 +1,5 @@
 // A whole game. It's kept as its moves, so even one that's read from storage has passed the rules.
-import ./ball { Unit }
+import ./ball { Point, Unit }
 import ./position { Player, Position }
 
 pub type Game { pub readonly moves: List<Unit> = [], pub readonly now: Position = Position {} }
@@ -52,6 +52,15 @@ pub fn Game.outcome(self) -> Outcome? {
 
 // The moves from before the latest one that `player` made, or none if they haven't moved.
 pub fn Game.before_last_move_by(self, player: Player) -> List<Unit>? {
+  claim (result is none) == every turn in 0..@moves.size { mover_at(turn) != player }
+  claim if result is some(kept) {
+    kept.size < @moves.size
+      and kept == @moves[..kept.size]
+      and mover_at(kept.size) == player
+      and every later in kept.size + 1..@moves.size { mover_at(later) != player }
+  }
+
+  proof players_take_turns(@moves)
   taken_back = if @now.mover == player { 2 } else { 1 }
   if @moves.size < taken_back { return none }
   @moves[..@moves.size - taken_back].list()
@@ -75,4 +84,46 @@ pub proof fn a_game_ends_within_42_moves(game: Game) {
   position.an_empty_ball_is_lawful()
   position.no_game_outlasts_the_longest_finish(Position {}, game.moves)
   position.play_stops_when_the_ball_is_complete(game.now)
+}
+
+// The page works each position out afresh from the saved moves. So this compares any game with any
+// other that begins with the same moves.
+pub proof fn locks_and_seals_are_for_good(game: Game, later: Game, point: Point) {
+  require later.moves.size >= game.moves.size and later.moves[..game.moves.size] == game.moves
+  claim later.now.keeps_the_locks_of(game.now)
+  claim if game.now.is_sealed(point) {
+    later.now.is_sealed(point) and later.now.claimant(point) == game.now.claimant(point)
+  }
+
+  position.locks_outlast_any_moves(Position {}, later.moves, game.moves.size)
+  if game.now.is_sealed(point) {
+    position.a_seal_lasts_while_its_locks_do(game.now, later.now, point)
+  }
+}
+
+pub spec fn mover_at(turn: Int) -> Player {
+  if turn % 2 == 0 { :first } else { :second }
+}
+
+proof fn players_take_turns(moves: [Unit]) {
+  claim if Position {}.after_all(moves) is some(end) { end.mover == mover_at(moves.size) }
+
+  if moves.size > 0 { players_take_turns(moves[..moves.size - 1]) }
+}
+
+// Whoever made the latest of the moves that name this unit.
+pub spec fn last_to_play(moves: [Unit], unit: Unit) -> Player? {
+  last = try moves.last()
+  if last == unit { mover_at(moves.size - 1) } else { last_to_play(moves[..moves.size - 1], unit) }
+}
+
+pub proof fn a_unit_belongs_to_whoever_played_it(moves: [Unit], unit: Unit) {
+  claim if Position {}.after_all(moves) is some(end) and end.slots[unit].is_filled() {
+    end.slots[unit].owner() == last_to_play(moves, unit)
+  }
+
+  if moves.size > 0 {
+    a_unit_belongs_to_whoever_played_it(moves[..moves.size - 1], unit)
+    players_take_turns(moves[..moves.size - 1])
+  }
 }

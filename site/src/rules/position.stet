@@ -184,8 +184,15 @@ pub fn Position.claimant(self, point: Point) -> Player? {
   none
 }
 
+pub spec fn Position.locked_share(self, point: Point, player: Player) -> Int {
+  ball.units_at[point].count(unit => @slots[unit] == :locked(player))
+}
+
 // A point is sealed once its majority is locked, and then it can't change hands.
 pub fn Position.is_sealed(self, point: Point) -> Bool {
+  claim result == any player: Player { @locked_share(point, player) >= 3 }
+  claim if result { @claimant(point) is not none }
+
   Player.all.any(player => {
     ball.units_at[point].count(unit => @slots[unit] == :locked(player)) >= units_to_claim
   })
@@ -246,5 +253,11 @@ pub proof fn no_game_outlasts_the_longest_finish(start: Position, moves: [Unit])
     play_stops_when_the_ball_is_complete(before)
     a_move_keeps_the_law(before, last)
     a_move_brings_the_end_nearer(before, last)
+  }
+}
+
+pub spec fn Position.keeps_the_locks_of(self, earlier: Position) -> Bool {
+  every unit: Unit {
+    if earlier.slots[unit] is :locked(_) { @slots[unit] == earlier.slots[unit] }
   }
 }

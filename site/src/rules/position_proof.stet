@@ -51,3 +51,28 @@ proof fn a_filled_slot_has_one_owner(slots: [Slot]) {
   claim slots.count(slot => slot.owner() == :first) + slots.count(slot => slot.owner() == :second)
     == slots.count(slot => slot.is_filled())
 }
+
+pub proof fn a_seal_lasts_while_its_locks_do(at: Position, later: Position, point: Point) {
+  require at.is_sealed(point) and later.keeps_the_locks_of(at)
+  claim later.is_sealed(point) and later.claimant(point) == at.claimant(point)
+
+  prove every player: Player {
+    at.locked_share(point, player) <= later.locked_share(point, player)
+  }
+
+  prove every player: Player { at.locked_share(point, player) <= at.share(point, player) }
+  prove every player: Player {
+    later.locked_share(point, player) <= later.share(point, player)
+  }
+}
+
+pub proof fn locks_outlast_any_moves(start: Position, moves: [Unit], done: Int) {
+  require 0 <= done <= moves.size
+  claim if start.after_all(moves) is some(end) {
+    start.after_all(moves[..done]) is some(middle) and end.keeps_the_locks_of(middle)
+  }
+
+  if done < moves.size {
+    locks_outlast_any_moves(start, moves[..moves.size - 1], done)
+  }
+}
