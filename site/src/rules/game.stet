@@ -101,6 +101,14 @@ pub proof fn locks_and_seals_are_for_good(game: Game, later: Game, point: Point)
   }
 }
 
+// The diagram colors each unit by its owner on the finished ball.
+pub proof fn a_finished_ball_has_the_colors_that_were_played(game: Game, unit: Unit) {
+  require game.now.is_complete()
+  claim game.now.slots[unit].owner() is some(player) and last_to_play(game.moves, unit) == player
+
+  a_unit_belongs_to_whoever_played_it(game.moves, unit)
+}
+
 pub spec fn mover_at(turn: Int) -> Player {
   if turn % 2 == 0 { :first } else { :second }
 }
@@ -117,7 +125,7 @@ pub spec fn last_to_play(moves: [Unit], unit: Unit) -> Player? {
   if last == unit { mover_at(moves.size - 1) } else { last_to_play(moves[..moves.size - 1], unit) }
 }
 
-pub proof fn a_unit_belongs_to_whoever_played_it(moves: [Unit], unit: Unit) {
+proof fn a_unit_belongs_to_whoever_played_it(moves: [Unit], unit: Unit) {
   claim if Position {}.after_all(moves) is some(end) and end.slots[unit].is_filled() {
     end.slots[unit].owner() == last_to_play(moves, unit)
   }

@@ -218,7 +218,7 @@ pub fn Position.longest_finish(self) -> Int {
   if gaps == 0 { 0 } else { gaps + 2 * (@first_pulls + @second_pulls) }
 }
 
-pub spec fn Position.units_of(self, player: Player) -> Int {
+pub fn Position.units_of(self, player: Player) -> Int {
   @slots.count(slot => slot.owner() == player)
 }
 

@@ -24,7 +24,7 @@ pub view Diagram(on.back) {
         </p>
         <ul class="supplies">
           for player in Player.all {
-            count = session.now.slots.count(slot => slot.owner() == player)
+            count = session.now.units_of(player)
             <li class="{player.name}">"{count} {session.name_of(player)} squares"</li>
           }
         </ul>
