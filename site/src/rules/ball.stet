@@ -117,8 +117,23 @@ pub proof fn units_chase_each_other_in_threes(unit: Unit, other: Unit) {
   }
 }
 
+pub proof fn counting_round_a_point(point: Point, test: fn(Unit) -> Bool) {
+  claim units_at[point].count(test) == units.count(unit => belongs_to(unit, point) and test(unit))
+
+  counting_some_units(units_at[point], test)
+  prove every unit: Unit { units_at[point].has(unit) == belongs_to(unit, point) } by {
+    each_unit_belongs_to_exactly_two_points(unit, point)
+  }
+
+  count_same(
+    units,
+    unit => units_at[point].has(unit) and test(unit),
+    unit => belongs_to(unit, point) and test(unit),
+  )
+}
+
 // Counting along a list with no repeats comes to the same as picking it out of all thirty.
-pub proof fn counting_some_units(listed: [Unit], test: fn(Unit) -> Bool) {
+proof fn counting_some_units(listed: [Unit], test: fn(Unit) -> Bool) {
   require listed.all_distinct(unit => unit)
   claim listed.count(test) == units.count(unit => listed.has(unit) and test(unit))
 

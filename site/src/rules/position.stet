@@ -160,18 +160,7 @@ pub proof fn a_share_counts_the_units_at_a_point(at: Position, point: Point, pla
   claim at.share(point, player)
     == ball.units.count(unit => ball.belongs_to(unit, point) and at.slots[unit].owner() == player)
 
-  ball.counting_some_units(ball.units_at[point], unit => at.slots[unit].owner() == player)
-  prove every unit: Unit {
-    ball.units_at[point].has(unit) == ball.belongs_to(unit, point)
-  } by {
-    ball.each_unit_belongs_to_exactly_two_points(unit, point)
-  }
-
-  count_same(
-    ball.units,
-    unit => ball.units_at[point].has(unit) and at.slots[unit].owner() == player,
-    unit => ball.belongs_to(unit, point) and at.slots[unit].owner() == player,
-  )
+  ball.counting_round_a_point(point, unit => at.slots[unit].owner() == player)
 }
 
 // A claim lasts only as long as its majority does, so a pull can undo it.

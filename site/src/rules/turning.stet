@@ -1,28 +1,34 @@
 // The sixty ways to turn the ball onto itself, and one standard form for all the turned copies of a
 // position. Mirror images aren't copies, since their flaps would tuck the other way round.
 import ./ball { Point, Unit, unit_count }
-import ./position { Position, Slot, Slots }
+import ./position { Player, Position, Slot, Slots }
 
+part rotation_proof
+part symmetry_proof
 part turning_proof
 
 pub const turn_count = 60
 
 pub type Turn = Int where 0 <= it < turn_count
 
-// After a turn, slot u has what was in slot `sources[turn][u]`. Any of twelve points can come to
-// the top, with any of five spins about it. Turn 0 leaves the ball as it is.
-const sources: List<List<Unit>> =
-  List.filled_by(turn_count, turn => sources_for(turn / 5, turn % 5))
+// After a turn, point p has what was at point `point_sources[turn][p]`. Any of twelve points can
+// come to the top, with any of five spins about it. Turn 0 leaves the ball as it is.
+pub const point_sources: List<List<Point>> =
+  List.filled_by(turn_count, turn => point_sources_for(turn / 5, turn % 5))
+
+// Likewise, slot u has what was in slot `sources[turn][u]`.
+pub const sources: List<List<Unit>> =
+  point_sources.map(from => ball.ends.map(((a, b)) => ball.between(from[a], from[b])))
 
 // Each point's opposite, on the far side of the ball.
 const opposites: List<Point> = [11, 8, 9, 10, 6, 7, 4, 5, 1, 2, 3, 0]
 
-fn sources_for(top: Point, spin: Int) -> List<Unit> {
+fn point_sources_for(top: Point, spin: Int) -> List<Point> {
   var from = ball.points
   from[0] = top
   for place, point in ball.rings[0] { from[point] = ball.rings[top][(place + spin) % 5] }
   for point in 0..6 { from[opposites[point]] = opposites[from[point]] }
-  ball.ends.map(((a, b)) => ball.between(from[a], from[b]))
+  from
 }
 
 pub fn turned(start: Position, turn: Turn) -> Position {

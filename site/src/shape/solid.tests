@@ -1,3 +1,5 @@
+import ../rules/turning
+
 fn held(rolls: [(i8, i8)]) -> Pose {
   var pose = Pose {}
   for (x, y) in rolls { pose = pose.rolled(Spot { x: F64(x), y: F64(y) } / 10.0) }
@@ -16,6 +18,17 @@ test "the flaps that are drawn on a unit are those that lock it" {
   unit = each(0..30)
   (one, other) = ball.holders[unit]
   expect facets.filter(facet => facet.unit == unit).map(facet => facet.holder) == [one, other]
+}
+
+test "each of the sixty turns moves the drawn ball rigidly, and doesn't mirror it" {
+  turn = each(0..turning.turn_count)
+  [a, b, c] = [0, 1, 2].map(point => places[turning.point_sources[turn][point]]) else panic("three")
+  expect a.cross(b).dot(c).is_near(places[0].cross(places[1]).dot(places[2]), 1e-9)
+  for unit, source in turning.sources[turn] {
+    for point, corner in [a, b, c] {
+      expect middle(source).dot(corner).is_near(middle(unit).dot(places[point]), 1e-9)
+    }
+  }
 }
 
 test "however the ball is held, any unit can be brought round and picked" (rolls: [(i8, i8)]) {
