@@ -193,6 +193,9 @@ pub fn Position.score(self, player: Player) -> Int {
   ball.points.count(point => @claimant(point) == player)
 }
 
+// How many more points the player who is to move has than their rival.
+pub spec fn Position.lead(self) -> Int { @score(@mover) - @score(@mover.rival()) }
+
 // No point counts for both players, and on a complete ball none is left out.
 pub proof fn the_scores_share_twelve_points(at: Position) {
   claim at.score(:first) + at.score(:second) <= 12
