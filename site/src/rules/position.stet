@@ -80,6 +80,7 @@ pub fn Position.moves(self) -> List<Unit> {
   // Every move that's allowed is listed, once, and no other is.
   claim every unit: Unit { result.has(unit) == @allows(unit) }
   claim result.all_distinct(unit => unit)
+  claim never panics
 
   ball.units.filter(unit => @allows(unit))
 }
@@ -205,6 +206,7 @@ pub proof fn the_scores_share_twelve_points(at: Position) {
 // The most moves that can be left. Each pull takes a move, and another to fill its slot again.
 pub fn Position.longest_finish(self) -> Int {
   claim 0 <= result <= 42 and (result == 0) == @is_complete()
+  claim never panics
 
   gaps = @slots.count(slot => not slot.is_filled())
   if gaps == 0 { 0 } else { gaps + 2 * (@first_pulls + @second_pulls) }

@@ -126,3 +126,12 @@ pub proof fn a_turn_shuffles_the_units(turn: Turn) {
 pub proof fn a_turn_shuffles_the_points(turn: Turn) {
   claim is_permutation(point_sources[turn], ball.points)
 }
+
+pub proof fn every_unit_lands_somewhere(turn: Turn) {
+  claim every unit: Unit {
+    any place: Unit { sources[turn][place] == unit }
+  }
+
+  a_turn_shuffles_the_units(turn)
+  prove every unit: Unit { ball.units[unit] == unit and sources[turn].has(unit) }
+}

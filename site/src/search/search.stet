@@ -3,6 +3,7 @@
 import ../rules/ball { Unit }
 import ../rules/position { Position }
 import ../rules/turning { Turn }
+import ./best_play { beyond_any_score }
 import ./estimate { estimate }
 
 // The budget counts positions and not seconds, so every device comes to the same answer. Moves that
@@ -50,8 +51,6 @@ pub fn distinct_replies(start: Position) -> List<Position> {
 
   replies
 }
-
-const beyond_any_score = 10_000
 
 // `seen_as` is the turned copy that was searched to find this bound, on the ball held still.
 data Bound { score: Int, seen_as: Position }
