@@ -145,3 +145,16 @@ proof fn the_two_agree_among(at: Position, depth: Int, count: Int) {
 
   if count > 0 { the_two_agree_among(at, depth, count - 1) }
 }
+
+pub proof fn an_outlook_ends_in_an_estimate(at: Position, depth: Int) {
+  claim if depth <= 0 or at.is_complete() { outlook(at, depth) == estimate(at) }
+
+  unfold outlook(at, depth)
+}
+
+pub proof fn a_standard_form_has_the_same_outlook(at: Position, depth: Int) {
+  claim outlook(turning.standard(at), depth) == outlook(at, depth)
+
+  turning.a_standard_form_turns_back(at)
+  a_turn_changes_no_outlook(turning.standard(at), turning.turn_back_to(at), depth)
+}

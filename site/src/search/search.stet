@@ -3,12 +3,14 @@
 import ../rules/ball { Unit }
 import ../rules/position { Position }
 import ../rules/turning { Turn }
-import ./best_play { beyond_any_score }
+import ./best_play { beyond_any_score, outlook }
 import ./estimate { estimate }
+
+part search_proof
 
 // The budget counts positions and not seconds, so every device comes to the same answer. Moves that
 // are within `slack` of the best count as good too.
-pub data Effort { most_depth: Int, budget: Int, slack: Int = 0 }
+pub data Effort { most_depth: Int, budget: Int, slack: Size = 0 }
 
 pub data Evaluation {
   // How far ahead the player who is to move will be, in the units of `estimate`.
@@ -43,8 +45,19 @@ pub fn Evaluation.good_moves(self, start: Position) -> List<Unit> {
 
 // Where each move leads, leaving out any turned copy of an earlier reply.
 pub fn distinct_replies(start: Position) -> List<Position> {
+  claim are_replies_to(start, result)
+  claim result.all_distinct(reply => turning.standard(reply))
+
   var replies = List<Position>(), forms = Set<Position>()
-  for move in start.moves() {
+  for done, move in start.moves() {
+    invariant replies.all_distinct(it => turning.standard(it))
+    invariant every it in replies { is_reply_to(start, it) and forms.has(turning.standard(it)) }
+    invariant every form in forms {
+      any it in replies { turning.standard(it) == form }
+    }
+
+    invariant every i in 0..done { forms.has(turning.standard(start.after(start.moves()[i]))) }
+
     reply = start.after(move)
     if forms.add(turning.standard(reply)) { replies.push(reply) }
   }
@@ -65,7 +78,7 @@ fn Bounds.stand_ins(self, floor: Int, ceiling: Int) -> List<Bound> {
   if @low.score == @high.score { [@low, @high] } else { [] }
 }
 
-data Search {
+type Search {
   budget: Int,
   known: Map<(Position, Int), Bounds> = Map(),
   // Each reply to the start is searched in its standard form. This turn takes what follows the
@@ -74,6 +87,10 @@ data Search {
   positions_seen: Int = 0,
   copies_recognized: Int = 0,
 }
+  // All that the search remembers is true.
+  claim every key, bounds in @known {
+    bounds.low.score <= outlook(key.0, key.1) <= bounds.high.score
+  }
 
 data Reply { reached: Position, score: Int = 0 }
 
@@ -100,8 +117,24 @@ fn deepen(start: Position, effort: Effort) -> Evaluation {
 // Scores the replies and puts the best first, or gives none if the budget runs out. Only those
 // within `slack` of the best get their true scores.
 fn Search.rank(edit self, replies: [Reply], depth: Int, slack: Int) -> List<Reply>? {
+  proved require depth >= 0 and slack >= 0
+  claim if result is some(ranking) {
+    is_permutation(places(ranking), places(replies)) and is_ranked(ranking, depth, slack)
+  }
+
+  claim if depth <= 1 { result is not none }
+
   var ranked = List<Reply>(), best = -beyond_any_score
-  for reply in replies {
+  for done, reply in replies {
+    invariant places(ranked) == places(replies[..done])
+    invariant every it in ranked { is_scored(it, depth, best, slack) }
+    invariant if ranked.is_empty() {
+      best == -beyond_any_score
+    } else {
+      any it in ranked { it.score == best }
+    }
+
+    proof best_play.a_standard_form_has_the_same_outlook(reply.reached, depth)
     floor = best - slack - 1
     @turn_back = turning.turn_back_to(reply.reached)
     score = -(try @score(turning.standard(reply.reached), depth, -beyond_any_score, -floor))
@@ -115,6 +148,11 @@ fn Search.rank(edit self, replies: [Reply], depth: Int, slack: Int) -> List<Repl
 
 // The true score if that's between `floor` and `ceiling`, and otherwise a bound beyond one of them.
 fn Search.score(edit self, at: Position, depth: Int, floor: Int, ceiling: Int) -> Int? {
+  proved require depth >= 0
+  claim if result is some(score) { is_answer(score, outlook(at, depth), floor, ceiling) }
+  claim if depth <= 1 { result is not none }
+
+  proof best_play.an_outlook_ends_in_an_estimate(at, depth)
   if depth == 0 or at.is_complete() { return estimate(at) }
 
   // One move from the horizon, it's quicker to look than to try sixty turns.
@@ -122,6 +160,7 @@ fn Search.score(edit self, at: Position, depth: Int, floor: Int, ceiling: Int) -
   if @positions_seen > @budget { return none }
 
   key = (turning.standard(at), depth)
+  proof best_play.a_standard_form_has_the_same_outlook(at, depth)
   held_still = turning.turned(at, @turn_back)
   var bounds = @known.get(key) else Bounds {
     low: Bound { score: -beyond_any_score, seen_as: held_still },
@@ -142,6 +181,10 @@ fn Search.score(edit self, at: Position, depth: Int, floor: Int, ceiling: Int) -
 }
 
 fn Search.score_moves(edit self, at: Position, depth: Int, floor: Int, ceiling: Int) -> Int? {
+  proved require depth > 0 and not at.is_complete()
+  claim if result is some(score) { is_answer(score, outlook(at, depth), floor, ceiling) }
+
+  proof best_play.an_outlook_is_the_best_moves(at, depth)
   replies = at.moves().map(move => {
     reached = at.after(move)
     Reply { reached, score: -estimate(reached) }
@@ -150,7 +193,14 @@ fn Search.score_moves(edit self, at: Position, depth: Int, floor: Int, ceiling: 
   @positions_seen += replies.size
 
   var best = -beyond_any_score
-  for reply in replies.sorted_by(it => -it.score) {
+  prove every i, move in at.moves() { replies[i].reached == at.after(move) }
+  prove has_the_best(replies, depth - 1, outlook(at, depth))
+  likeliest_first = replies.sorted_by(it => -it.score)
+  prove has_the_best(likeliest_first, depth - 1, outlook(at, depth))
+  for done, reply in likeliest_first {
+    invariant best >= -beyond_any_score and (best <= floor or best <= outlook(at, depth))
+    invariant every i in 0..done { -outlook(likeliest_first[i].reached, depth - 1) <= best }
+
     best = max(best, -(try @score(reply.reached, depth - 1, -ceiling, -max(floor, best))))
     if best >= ceiling { break }
   }
@@ -159,8 +209,16 @@ fn Search.score_moves(edit self, at: Position, depth: Int, floor: Int, ceiling: 
 }
 
 fn Search.score_last_move(edit self, at: Position, ceiling: Int) -> Int {
+  proved require not at.is_complete()
+  claim result <= outlook(at, 1) and (result >= ceiling or result == outlook(at, 1))
+
+  proof best_play.an_outlook_is_the_best_moves(at, 1)
   var best = -beyond_any_score
-  for move in at.moves() {
+  for done, move in at.moves() {
+    invariant -beyond_any_score <= best <= outlook(at, 1)
+    invariant every i in 0..done { -outlook(at.after(at.moves()[i]), 0) <= best }
+
+    proof best_play.an_outlook_ends_in_an_estimate(at.after(move), 0)
     @positions_seen += 1
     best = max(best, -estimate(at.after(move)))
     if best >= ceiling { break }

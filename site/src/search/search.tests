@@ -14,7 +14,7 @@ fn plain_score(at: Position, depth: Int) -> Int {
 
 fn to_depth(most_depth: Int) -> Effort { Effort { most_depth, budget: 10_000_000 } }
 
-fn expect_plain_answer(start: Position, depth: Int, slack: Int) {
+fn expect_plain_answer(start: Position, depth: Int, slack: Size) {
   found = evaluate(start, Effort { ..to_depth(depth), slack })
   expect found.score == plain_score(start, depth)
   expect found.good_moves(start) == start.moves().filter(move => {
