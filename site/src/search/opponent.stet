@@ -19,3 +19,11 @@ pub table effort_of(opponent: Opponent) -> Effort? {
   :dragon => best_effort
   :friend => none
 }
+
+// A hint has no slack, so it suggests only the best moves. Every opponent looks ahead, so none
+// plays at random.
+pub proof fn efforts_are_in_earnest(opponent: Opponent) {
+  claim best_effort.slack == 0 and best_effort.most_depth >= 42
+  claim (effort_of(opponent) is none) == (opponent == :friend)
+  claim if effort_of(opponent) is some(effort) { effort.most_depth >= 1 }
+}

@@ -1,10 +1,11 @@
 // Looks ahead by alpha-beta search, a move deeper each round, until its budget runs out. It files
 // each position under its standard form, so work on one counts for all of its turned copies.
 import ../rules/ball { Unit }
+import ../rules/game { Game }
 import ../rules/position { Position }
 import ../rules/turning { Turn }
-import ./best_play { beyond_any_score, outlook }
-import ./estimate { estimate }
+import ./best_play { beyond_any_score, final_lead, outlook }
+import ./estimate { estimate, point_worth }
 
 part search_proof
 
@@ -26,8 +27,37 @@ pub data Evaluation {
   copies_recognized: Int = 0,
 }
 
+// What a search that went `depth` moves ahead has to say about a position.
+spec fn Evaluation.is_true_of(self, start: Position, effort: Effort) -> Bool {
+  most_depth = max(min(effort.most_depth, start.longest_finish()), 0)
+  has_true_score = if start.moves().is_empty() {
+    @score == estimate(start)
+  } else {
+    @depth == 0 or @score == outlook(start, @depth)
+  }
+
+  has_true_goals = every move: Unit {
+    if start.allows(move) {
+      @goals.has(turning.standard(start.after(move)))
+        == (@depth == 0 or -outlook(start.after(move), @depth - 1) >= @score - effort.slack)
+    }
+  }
+
+  min(most_depth, 2) <= @depth <= most_depth
+    and @is_exact == (@depth == start.longest_finish())
+    and has_true_score
+    and has_true_goals
+}
+
 export fn evaluate(start: Position, effort: Effort) -> Evaluation {
-  deepen(turning.standard(start), effort)
+  claim result.is_true_of(start, effort)
+  claim terminates
+
+  form = turning.standard(start)
+  found = deepen(form, effort)
+  proof turning.a_standard_form_turns_back(start)
+  proof an_evaluation_fits_a_turned_copy(found, form, turning.turn_back_to(start), effort)
+  found
 }
 
 pub proof fn turned_copies_get_the_same_evaluation(start: Position, turn: Turn, effort: Effort) {
@@ -36,9 +66,48 @@ pub proof fn turned_copies_get_the_same_evaluation(start: Position, turn: Turn, 
   turning.copies_share_a_standard_form(start, turn)
 }
 
+// The computer and the hint both need a move, however little effort was spent.
+pub proof fn there_is_always_a_good_move(played: Game, effort: Effort) {
+  require not played.now.is_complete()
+  claim not evaluate(played.now, effort).good_moves(played.now).is_empty()
+
+  (now, found) = (played.now, evaluate(played.now, effort))
+  game.a_game_ends_within_42_moves(played)
+  prove now.allows(now.moves()[0])
+  if found.depth > 0 { best_play.an_outlook_is_the_best_moves(now, found.depth) }
+  prove any move: Unit { found.good_moves(now).has(move) }
+}
+
+// When a hint says "With best play", it has the true result, and just the moves that bring it
+// about.
+pub proof fn an_exact_evaluation_is_best_play(played: Game, effort: Effort, move: Unit) {
+  (now, found) = (played.now, evaluate(played.now, effort))
+
+  require not now.is_complete()
+
+  claim if found.is_exact { found.score == point_worth * final_lead(now) }
+  claim if found.is_exact and effort.slack == 0 {
+    found.good_moves(now).has(move)
+      == (now.allows(move) and -final_lead(now.after(move)) == final_lead(now))
+  }
+
+  game.a_game_ends_within_42_moves(played)
+  if not found.is_exact { return }
+  best_play.looking_to_the_end_finds_the_final_lead(now, found.depth)
+  best_play.an_outlook_is_the_best_moves(now, found.depth)
+  if now.allows(move) {
+    position.a_move_keeps_the_law(now, move)
+    position.a_move_brings_the_end_nearer(now, move)
+    best_play.looking_to_the_end_finds_the_final_lead(now.after(move), found.depth - 1)
+  }
+}
+
 // The good moves, on the ball as it really stands.
 pub fn Evaluation.good_moves(self, start: Position) -> List<Unit> {
   claim every move in result { start.allows(move) }
+  claim every move: Unit {
+    result.has(move) == (start.allows(move) and @goals.has(turning.standard(start.after(move))))
+  }
 
   start.moves().filter(move => @goals.has(turning.standard(start.after(move))))
 }
@@ -95,15 +164,29 @@ type Search {
 data Reply { reached: Position, score: Int = 0 }
 
 fn deepen(start: Position, effort: Effort) -> Evaluation {
+  claim result.is_true_of(start, effort)
+
   var search = Search { budget: effort.budget }
   var replies = distinct_replies(start).map(reached => Reply { reached }), depth = 0
   while depth < min(effort.most_depth, start.longest_finish()) {
+    invariant 0 <= depth <= max(min(effort.most_depth, start.longest_finish()), 0)
+    invariant are_replies_to(start, places(replies))
+    invariant if depth == 0 {
+      every reply in replies { reply.score == 0 }
+    } else {
+      is_ranked(replies, depth - 1, effort.slack)
+    }
+
+    spec before = replies
     replies = search.rank(replies, depth, effort.slack) else break
+    proof order_changes_no_replies(start, places(before), places(replies))
     depth += 1
   }
 
   score = replies.first()?.score else estimate(start)
   good = replies.filter(reply => reply.score >= score - effort.slack)
+  proof a_ranking_gives_the_outlook(start, replies, depth, effort.slack)
+  proof a_ranking_gives_the_good_moves(start, replies, depth, score - effort.slack, effort.slack)
   Evaluation {
     score,
     depth,

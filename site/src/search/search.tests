@@ -1,6 +1,5 @@
 import ../rules/ball
 import ../rules/examples { played, wandered }
-import ./estimate { point_worth }
 
 // Tries every line, with no pruning, no memory and no turning.
 fn plain_score(at: Position, depth: Int) -> Int {
@@ -41,6 +40,11 @@ test "a search that's cut short gives the answer of its last whole round" {
   found = evaluate(start, Effort { most_depth: 42, budget: 3000 })
   expect not found.is_exact and 2 <= found.depth <= 4
   expect found.score == plain_score(start, found.depth)
+}
+
+test "with no budget at all, there's still a move" (choices: [u8; 29], most_depth: u8) {
+  start = wandered(choices)
+  expect not evaluate(start, Effort { most_depth, budget: 0 }).good_moves(start).is_empty()
 }
 
 test "turned copies are recognized" {

@@ -15,6 +15,15 @@ expect suggestion(examples.played("AB CH KL"), examples.units("AC AB AD KL"))
 
 expect suggestion(examples.played("AB"), ball.units) == "Try pulling out AB. 29 others are as good."
 
+test "an exact verdict gives both sides' points, whoever is to move" {
+  points = each(7..=12)
+  lead = points - (12 - points)
+  for (score, winner) in [(lead * point_worth, "Coral"), (-lead * point_worth, "Indigo")] {
+    expect verdict(Evaluation { score, is_exact: true }, "Coral", "Indigo")
+      == "With best play, {winner} wins {points} to {12 - points}."
+  }
+}
+
 type Picks = List<u8> where 1 <= it.size <= 4
 
 test "a suggestion's words mean just its moves, in order" (choices: [u8; 6], picks: Picks) {
