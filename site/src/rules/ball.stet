@@ -58,6 +58,10 @@ pub fn tucks_into(unit: Unit, other: Unit) -> Bool {
   holders[other].0 == unit or holders[other].1 == unit
 }
 
+pub fn touches(unit: Unit, other: Unit) -> Bool {
+  tucks_into(unit, other) or tucks_into(other, unit)
+}
+
 pub fn point_name(point: Point) -> Text { letters[point..point + 1] }
 
 // A unit is named for its points, as in "AB".
@@ -83,6 +87,8 @@ const has_five_units_a_point: Bool =
 const has_two_flaps_a_unit: Bool =
   units.all(unit => { units.count(other => tucks_into(unit, other)) == 2 })
 
+const has_a_name_for_each_unit: Bool = units.all(unit => unit_named(unit_name(unit)) == unit)
+
 pub spec fn belongs_to(unit: Unit, point: Point) -> Bool {
   point == ends[unit].0 or point == ends[unit].1
 }
@@ -93,6 +99,11 @@ pub proof fn each_unit_belongs_to_exactly_two_points(unit: Unit, point: Point) {
 }
 
 pub proof fn units_meet_in_fives() { claim units_at.size == 12 and has_five_units_a_point }
+
+// The inspector goes through `units`, and finds the one that's chosen by its name.
+pub proof fn every_unit_can_be_picked_from_a_list(unit: Unit) {
+  claim units.size == 30 and units[unit] == unit and has_a_name_for_each_unit
+}
 
 // At each of a unit's two points, it's held by the next unit counterclockwise, and by no other.
 pub proof fn a_unit_is_held_at_each_end(unit: Unit, other: Unit) {

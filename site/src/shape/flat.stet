@@ -67,3 +67,11 @@ pub fn unit_at(spot: Spot) -> Unit? {
   offset = spot.with_length(angle.sin())
   solid.unit_toward(Vector { x: offset.x, y: -offset.y, z: angle.cos() })
 }
+
+// The map never turns, so the build tries every unit, and the claim rests on that.
+const picks_each_unit_at_its_middle: Bool = ball.units.all(unit => {
+  spot = project(solid.middle(unit))
+  spot.length() < 1.0 and unit_at(spot) == unit
+})
+
+pub proof fn every_unit_can_be_picked_on_the_map() { claim picks_each_unit_at_its_middle }

@@ -4,6 +4,8 @@ import math { pi }
 import ../rules/ball { Point, Unit }
 import ./space { Pose, Spot, Vector }
 
+part reach_proof
+
 // Every point is at a distance of 1 from the middle of the ball.
 pub const places: List<Vector> = ball.points.map(place_of)
 
@@ -60,19 +62,35 @@ pub fn unit_toward(direction: Vector) -> Unit {
 // These go counterclockwise on the screen.
 pub type Arrow = right | up | left | down
 
+const touching: List<List<Unit>> =
+  ball.units.map(unit => ball.units.filter(other => ball.touches(unit, other)))
+
 // The four arrows are dealt out to the four units that touch this one, in the way that fits best.
 // Taking the nearest unit in each direction would sometimes leave a neighbor with no arrow.
-pub fn unit_beside(pose: Pose, unit: Unit, arrow: Arrow) -> Unit {
+fn deal_arrows(pose: Pose, unit: Unit) -> [Unit; 4] {
+  claim never panics
+  claim every other: Unit { result.has(other) == ball.touches(unit, other) }
+
   head_on = pose.facing(middle(unit))
-  touching =
-    ball.units.filter(other => ball.tucks_into(unit, other) or ball.tucks_into(other, unit))
-  around = touching.sorted_by(other => bearing(head_on, other))
+  around = touching[unit].sorted_by(other => bearing(head_on, other))
+  prove around.size == 4
+  prove every other: Unit { touching[unit].has(other) == ball.touches(unit, other) }
+  prove every other: Unit { around.has(other) == ball.touches(unit, other) }
   quarters = [0, 1, 2, 3]
   shift = quarters.max_by(by => {
     quarters.sum(i => (bearing(head_on, around[(i + by) % 4]) - F64(i) * pi / 2.0).cos())
   }) else panic("there are four ways to deal them")
 
-  around[(Int(arrow) + shift) % 4]
+  prove 0 <= shift < 4
+  proof { cases shift }
+  [around[shift], around[(shift + 1) % 4], around[(shift + 2) % 4], around[(shift + 3) % 4]]
+}
+
+pub fn unit_beside(pose: Pose, unit: Unit, arrow: Arrow) -> Unit {
+  claim never panics
+  claim ball.touches(unit, result)
+
+  deal_arrows(pose, unit)[Int(arrow)]
 }
 
 fn bearing(pose: Pose, unit: Unit) -> F64 {
