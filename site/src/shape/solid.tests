@@ -1,3 +1,4 @@
+import random
 import ../rules/turning
 
 fn held(rolls: [(i8, i8)]) -> Pose {
@@ -34,6 +35,25 @@ test "each of the sixty turns moves the drawn ball rigidly, and doesn't mirror i
 test "however the ball is held, any unit can be brought round and picked" (rolls: [(i8, i8)]) {
   pose = held(rolls)
   for unit in ball.units { expect unit_at(pose.facing(middle(unit)), Spot {}) == unit }
+}
+
+test "no roll, however wild or slight, loses the ball" (rolls: [(F64, F64)], unit: Unit) {
+  var pose = Pose {}
+  for (x, y) in rolls { pose = pose.rolled(Spot { x, y }) }
+  expect unit_at(pose.facing(middle(unit)), Spot {}) == unit
+}
+
+// This roll once left the ball with no pose at all.
+expect Pose {}.rolled(Spot { y: -13880923994844488.0 }) == Pose {}
+
+test "a long spell of dragging doesn't skew the ball" (seed: u64) {
+  var rng = random.new(seed), pose = Pose {}
+  for _ in 0..10_000 {
+    pose = pose.rolled(Spot { x: rng.float() - 0.4, y: rng.float() - 0.4 })
+  }
+
+  expect pose.right.cross(pose.up).dot(pose.front).is_near(1.0, 1e-12)
+  for place in places { expect pose.see(place).length().is_near(1.0, 1e-12) }
 }
 
 test "a unit that's straight behind can be brought round" {

@@ -38,7 +38,9 @@ pub fn Pose.see(self, place: Vector) -> Vector {
 // Rolls the ball so that its near side moves right and down by these angles, in radians.
 pub fn Pose.rolled(self, roll: Spot) -> Pose {
   angle = roll.length()
-  if angle == 0.0 { return self }
+
+  // An angle that's too large to have a sine, or isn't a number, would spoil every later pose.
+  if angle == 0.0 or not angle.sin().is_finite() { return self }
   (rightward, upward) = (roll.x / angle, -roll.y / angle)
   along = @right * rightward + @up * upward
   change = along * (angle.cos() - 1.0) + @front * angle.sin()

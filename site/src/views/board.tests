@@ -1,4 +1,4 @@
-import test_tabs { BrowserTab, wait }
+import test_tabs { BrowserTab, css, wait }
 import ../driver { look_at, on_ball, resume_game, the_ball, the_map }
 import ../rules/examples { unit }
 import ../shape/space { Vector }
@@ -42,6 +42,19 @@ test "a point's badge takes its claimant's color, and so does the rim for L" {
   expect look_at(tab, the_ball, drawn_at(the_ball, solid.places[0]) + beside_letter) == :coral
   expect look_at(tab, the_ball, drawn_at(the_ball, solid.places[3]) + beside_letter) == :blank
   expect look_at(tab, the_map, Spot { x: 0.9 }) == :indigo
+}
+
+test "a claimed point gets its gold rim only when three of its units are locked" {
+  (moves, is_sealed) = each(("AB BF AC BC AD CD", false), ("AB BF AC BC AD CD AE", true))
+  tab = resume_game(moves)
+  expect tab.texts(css(".first .point")) == ["A"]
+  expect tab.count(css(".point.sealed")) == Int(is_sealed)
+  for (target, radius) in [(the_ball, solid.badge_radius), (the_map, flat.badge_radius)] {
+    rim = drawn_at(target, solid.places[0]) + Spot { x: radius * 0.87 }
+    (x, y) = driver.pixel(tab, target, rim)
+    color = tab.color_at(target, x, y)
+    expect color.g > 180 and (color.b < 130) == is_sealed
+  }
 }
 
 test "a flick sets the ball coasting" {

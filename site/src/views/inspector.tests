@@ -1,5 +1,6 @@
-import test_tabs { css, role, wait }
+import test_tabs { BrowserTab, css, role, wait }
 import ../driver { headline, look_at, on_ball, on_map, open_game, painted, play, the_ball, the_map }
+import ../rules/examples
 import ../shape/space { Spot }
 
 with test_tabs
@@ -60,4 +61,47 @@ test "the keyboard alone can turn the ball and play" {
   wait(1s)
   expect painted(tab, :coral) == expected and tab.value("Unit to inspect") == expected
   expect look_at(tab, the_ball, Spot {}) == :coral
+}
+
+// The unit in the middle of the ball, as the inspector names it when the pointer is there.
+fn in_front(tab: BrowserTab) -> Text {
+  driver.point_to(tab, the_ball, Spot {})
+  name = tab.value("Unit to inspect")
+  tab.hover(css("h1"))
+  name
+}
+
+test "the list brings each of the thirty to the front, even on a finished ball" {
+  set_time_limit(120s)
+  tab = driver.resume_game(each("AB KL KL", examples.seven_to_five))
+  tab.set_reduced_motion(true)
+  options = tab.texts(css("option"))[1..].list()
+  expect options.map(option => ball.unit_named(option[..2])) == ball.units.map(unit => some(unit))
+  for option in options {
+    tab.type("Unit to inspect", option)
+    wait(300ms)
+    expect in_front(tab) == option[..2]
+  }
+}
+
+test "the map brings each of the thirty to the front" {
+  set_time_limit(120s)
+  tab = driver.resume_game(examples.seven_to_five)
+  tab.set_reduced_motion(true)
+  for name in ball.units.map(ball.unit_name) {
+    driver.click_at(tab, the_map, on_map(name))
+    wait(300ms)
+    expect in_front(tab) == name
+  }
+}
+
+test "a unit that's chosen while the ball is still turning comes to the front" {
+  tab = open_game()
+  tab.click("Turn over")
+  wait(300ms)
+  tab.type("Unit to inspect", "GH: empty")
+  wait(300ms)
+  tab.type("Unit to inspect", "EF: empty")
+  wait(1s)
+  expect in_front(tab) == "EF"
 }
