@@ -135,12 +135,6 @@ pub proof fn counting_round_a_point(point: Point, test: fn(Unit) -> Bool) {
   prove every unit: Unit { units_at[point].has(unit) == belongs_to(unit, point) } by {
     each_unit_belongs_to_exactly_two_points(unit, point)
   }
-
-  count_same(
-    units,
-    unit => units_at[point].has(unit) and test(unit),
-    unit => belongs_to(unit, point) and test(unit),
-  )
 }
 
 // Counting along a list with no repeats comes to the same as picking it out of all thirty.

@@ -29,9 +29,7 @@ fn Game.play(edit self, moves: [Unit]) {
       and (played == moves.size or not @now.allows(moves[played]))
   }
 
-  for done, move in moves {
-    invariant @moves == old @moves + moves[..done]
-
+  for move in moves {
     if not @now.allows(move) { return }
     @now = @now.after(move)
     @moves.push(move)
@@ -81,7 +79,6 @@ pub proof fn a_game_ends_within_42_moves(game: Game) {
     every player: Player { game.now.units_of(player) == 15 }
   }
 
-  position.an_empty_ball_is_lawful()
   position.no_game_outlasts_the_longest_finish(Position {}, game.moves)
   position.play_stops_when_the_ball_is_complete(game.now)
 }

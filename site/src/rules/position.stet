@@ -244,7 +244,6 @@ pub proof fn no_game_outlasts_the_longest_finish(start: Position, moves: [Unit])
   no_game_outlasts_the_longest_finish(start, moves[..moves.size - 1])
   before = start.after_all(moves[..moves.size - 1]) else return
   if before.allows(last) {
-    play_stops_when_the_ball_is_complete(before)
     a_move_keeps_the_law(before, last)
     a_move_brings_the_end_nearer(before, last)
   }

@@ -15,8 +15,6 @@ pub proof fn a_move_keeps_the_law(at: Position, move: Unit) {
 pub proof fn a_move_brings_the_end_nearer(at: Position, move: Unit) {
   require at.allows(move) and not at.is_complete()
   claim at.after(move).longest_finish() < at.longest_finish()
-
-  counts_differ_by_one_slot(at.slots, at.after(move).slots, move, slot => not slot.is_filled())
 }
 
 // Nobody is stuck before the end, and at the end every unit is locked, with fifteen to each player.
@@ -37,14 +35,6 @@ proof fn a_move_changes_one_count(at: Position, move: Unit, player: Player) {
   require at.allows(move)
   claim at.after(move).units_of(player) - at.units_of(player)
     == Int(at.after(move).slots[move].owner() == player) - Int(at.slots[move].owner() == player)
-
-  counts_differ_by_one_slot(at.slots, at.after(move).slots, move, slot => slot.owner() == player)
-}
-
-proof fn counts_differ_by_one_slot(one: [Slot], other: [Slot], place: Int, test: fn(Slot) -> Bool) {
-  require one.size == other.size and 0 <= place < one.size
-  require every i in 0..one.size { i == place or test(one[i]) == test(other[i]) }
-  claim one.count(test) - Int(test(one[place])) == other.count(test) - Int(test(other[place]))
 }
 
 proof fn a_filled_slot_has_one_owner(slots: [Slot]) {

@@ -40,17 +40,15 @@ pub proof fn every_rotation_is_a_turn(from: [Point]) {
   }
 }
 
-// Agreement spreads from A and B to the rings round A, B, C, E and G, which cover the ball.
+// Agreement spreads from A and B to the rings round A, B, E and G, which cover the ball.
 proof fn two_points_settle_a_rotation(one: [Point], other: [Point]) {
   require is_rotation(one) and is_rotation(other) and one[0] == other[0] and one[1] == other[1]
   claim one == other
 
   a_neighbor_settles_a_ring(one, other, 0)
   a_neighbor_settles_a_ring(one, other, 1)
-  a_neighbor_settles_a_ring(one, other, 2)
   a_neighbor_settles_a_ring(one, other, 4)
   a_neighbor_settles_a_ring(one, other, 6)
-  prove every point: Point { one[point] == other[point] } by { cases point }
 }
 
 proof fn a_neighbor_settles_a_ring(one: [Point], other: [Point], point: Point) {

@@ -57,7 +57,6 @@ pub proof fn an_outlook_is_the_best_moves(at: Position, depth: Int) {
     at.allows(move) and -outlook(at.after(move), depth - 1) == outlook(at, depth)
   }
 
-  unfold outlook(at, depth)
   the_best_among(at, depth, 30)
 }
 
@@ -111,7 +110,6 @@ pub proof fn looking_to_the_end_finds_the_final_lead(at: Position, depth: Int) {
     return
   }
 
-  position.play_stops_when_the_ball_is_complete(at)
   prove every move: Unit {
     if at.allows(move) {
       outlook(at.after(move), depth - 1) == point_worth * final_lead(at.after(move))
@@ -122,10 +120,7 @@ pub proof fn looking_to_the_end_finds_the_final_lead(at: Position, depth: Int) {
     looking_to_the_end_finds_the_final_lead(at.after(move), depth - 1)
   }
 
-  if at.moves().first() is some(move) { prove at.allows(move) }
   the_two_agree_among(at, depth, 30)
-  unfold outlook(at, depth)
-  unfold final_lead(at)
 }
 
 proof fn the_two_agree_among(at: Position, depth: Int, count: Int) {
@@ -148,8 +143,6 @@ proof fn the_two_agree_among(at: Position, depth: Int, count: Int) {
 
 pub proof fn an_outlook_ends_in_an_estimate(at: Position, depth: Int) {
   claim if depth <= 0 or at.is_complete() { outlook(at, depth) == estimate(at) }
-
-  unfold outlook(at, depth)
 }
 
 pub proof fn a_standard_form_has_the_same_outlook(at: Position, depth: Int) {

@@ -24,7 +24,6 @@ pub fn estimate(at: Position) -> Int {
   var total = 0
   for point in 0..ball.point_count {
     invariant total == ball.points[..point].sum(it => estimate_point(at, it))
-    invariant -96 * point <= total <= 96 * point
 
     total += estimate_point(at, point)
   }

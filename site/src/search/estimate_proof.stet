@@ -38,10 +38,9 @@ pub proof fn a_turn_changes_no_estimate(at: Position, turn: Turn) {
       == from[..n].sum(point => estimate_point(at, point))
   }
 
+  // The same twelve figures are added up, in another order.
   turning.a_turn_shuffles_the_points(turn)
   permutation_sum(from, ball.points, point => estimate_point(at, point))
   prove ball.points[..12] == ball.points and from[..12] == from
-  prove ball.points.sum(point => estimate_point(other, point))
-    == from.sum(point => estimate_point(at, point))
   turning.a_turn_leaves_the_end_as_near(at, turn)
 }

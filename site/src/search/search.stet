@@ -75,7 +75,6 @@ pub proof fn there_is_always_a_good_move(played: Game, effort: Effort) {
   game.a_game_ends_within_42_moves(played)
   prove now.allows(now.moves()[0])
   if found.depth > 0 { best_play.an_outlook_is_the_best_moves(now, found.depth) }
-  prove any move: Unit { found.good_moves(now).has(move) }
 }
 
 // When a hint says "With best play", it has the true result, and just the moves that bring it
@@ -93,6 +92,8 @@ pub proof fn an_exact_evaluation_is_best_play(played: Game, effort: Effort, move
 
   game.a_game_ends_within_42_moves(played)
   if not found.is_exact { return }
+
+  // No line is longer than the search was deep, so each one ends in a true score and not a guess.
   best_play.looking_to_the_end_finds_the_final_lead(now, found.depth)
   best_play.an_outlook_is_the_best_moves(now, found.depth)
   if now.allows(move) {
@@ -171,15 +172,11 @@ fn deepen(start: Position, effort: Effort) -> Evaluation {
   while depth < min(effort.most_depth, start.longest_finish()) {
     invariant 0 <= depth <= max(min(effort.most_depth, start.longest_finish()), 0)
     invariant are_replies_to(start, places(replies))
-    invariant if depth == 0 {
-      every reply in replies { reply.score == 0 }
-    } else {
-      is_ranked(replies, depth - 1, effort.slack)
-    }
 
-    spec before = replies
+    // The replies keep the scores of the last whole round.
+    invariant depth == 0 or is_ranked(replies, depth - 1, effort.slack)
+
     replies = search.rank(replies, depth, effort.slack) else break
-    proof order_changes_no_replies(start, places(before), places(replies))
     depth += 1
   }
 
@@ -235,7 +232,6 @@ fn Search.score(edit self, at: Position, depth: Int, floor: Int, ceiling: Int) -
   claim if result is some(score) { is_answer(score, outlook(at, depth), floor, ceiling) }
   claim if depth <= 1 { result is not none }
 
-  proof best_play.an_outlook_ends_in_an_estimate(at, depth)
   if depth == 0 or at.is_complete() { return estimate(at) }
 
   // One move from the horizon, it's quicker to look than to try sixty turns.
@@ -279,7 +275,6 @@ fn Search.score_moves(edit self, at: Position, depth: Int, floor: Int, ceiling: 
   prove every i, move in at.moves() { replies[i].reached == at.after(move) }
   prove has_the_best(replies, depth - 1, outlook(at, depth))
   likeliest_first = replies.sorted_by(it => -it.score)
-  prove has_the_best(likeliest_first, depth - 1, outlook(at, depth))
   for done, reply in likeliest_first {
     invariant best >= -beyond_any_score and (best <= floor or best <= outlook(at, depth))
     invariant every i in 0..done { -outlook(likeliest_first[i].reached, depth - 1) <= best }

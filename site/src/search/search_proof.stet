@@ -33,18 +33,12 @@ spec fn is_ranked(replies: [Reply], depth: Int, slack: Int) -> Bool {
   every reply in replies { is_scored(reply, depth, replies[0].score, slack) }
 }
 
-// None of these replies is worth more than `best`, and one is worth that much.
+// None of these replies is worth more than `best`, and one is worth that much unless it's the
+// least.
 spec fn has_the_best(replies: [Reply], depth: Int, best: Int) -> Bool {
   (every reply in replies { -outlook(reply.reached, depth) <= best })
     and (best == -beyond_any_score
       or any reply in replies { -outlook(reply.reached, depth) == best })
-}
-
-proof fn order_changes_no_replies(start: Position, before: [Position], after: [Position]) {
-  require are_replies_to(start, before) and is_permutation(after, before)
-  claim are_replies_to(start, after)
-
-  permutation_has_same_items(after, before)
 }
 
 proof fn copies_have_one_outlook(one: Position, other: Position, depth: Int) {
@@ -52,11 +46,12 @@ proof fn copies_have_one_outlook(one: Position, other: Position, depth: Int) {
     outlook(one, depth) == outlook(other, depth)
   }
 
+  // Each has the outlook of the form that they share.
   best_play.a_standard_form_has_the_same_outlook(one, depth)
   best_play.a_standard_form_has_the_same_outlook(other, depth)
 }
 
-// A move is worth what some reply is, and so is a reply what some move is.
+// A move is worth as much as the reply that stands for it.
 proof fn a_move_has_a_reply(start: Position, replies: [Reply], move: Unit, depth: Int) {
   require are_replies_to(start, places(replies)) and start.allows(move)
   claim any reply in replies {
@@ -138,7 +133,6 @@ proof fn an_evaluation_fits_a_turned_copy(
   (other, from) = (turning.turned(start, turn), turning.sources[turn])
   turning.a_turn_leaves_the_end_as_near(start, turn)
   estimate.a_turn_changes_no_estimate(start, turn)
-  best_play.a_turn_changes_no_outlook(start, turn, found.depth)
   prove every move: Unit { other.allows(move) == start.allows(from[move]) } by {
     turning.moves_turn_with_the_ball(start, turn, move)
   }
@@ -154,7 +148,6 @@ proof fn an_evaluation_fits_a_turned_copy(
           == outlook(start.after(from[move]), found.depth - 1)
     }
   } by {
-    turning.moves_turn_with_the_ball(start, turn, move)
     turning.copies_share_a_standard_form(start.after(from[move]), turn)
     best_play.a_turn_changes_no_outlook(start.after(from[move]), turn, found.depth - 1)
   }
