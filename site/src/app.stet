@@ -13,6 +13,14 @@ import ./views/welcome { Welcome }
 
 const config = site.Config { base: "./", wasm: ["site/src/search/search"] }
 
+// Nothing but a move, Undo or a new game writes the saved game, so nothing else can undo a lock.
+claim never uses Storage.set except [
+  session.play,
+  session.play_for_computer,
+  session.undo,
+  session.start,
+]
+
 type Screen = welcome | play | diagram
 
 var listener = shortcuts.Listener()
