@@ -39,32 +39,58 @@ your own next moves aren't in the figure, since the panel's first line gives tho
 
 ## What's proved
 
+The proofs are about the rules, the search and the tables of the ball. None says what a view draws.
+Where a table never changes, the build tries every case, and the claim rests on that.
+
+The brief's rules:
+
 - **Each unit belongs to exactly two points,** and each point has five units.
 - **A locked unit is never removed,** loosened or recolored, by any run of moves. Undo isn't a move:
-  it goes back to an earlier position.
-- **Positions that differ only by turning the ball get the same evaluation,** whenever the search
-  returns. That covers its score, its depth and its counts. That the sixty turns in the table really
-  are the ball's rotations is only tested.
-- The moves that are allowed are just the ones above. Each puts in or takes out one unit and passes
-  the turn, and only a pull costs a pull or bars a slot.
-- A unit locks when both its holders are in, and no sooner. A point is claimed by whoever has three
-  of its units. Which neighbors hold a unit, and counting them and a point's units, are only tested.
-- After any move on an unfinished ball, it's complete or has an open slot, so nobody is ever stuck.
-- On a complete ball every point is claimed, and the higher score wins. Adding up that score is only
-  tested.
-- The search only ever suggests moves that are allowed.
+  it goes back to an earlier position. The compiler checks that only a move, Undo or a new game
+  writes the saved game. That each of those saves the right moves is only tested.
+- **Positions that differ only by turning the ball get the same evaluation,** with the same score,
+  depth and counts. The sixty turns all differ, and are just the ways to move the points that keep
+  each one's neighbors in the same order, so none is a mirror image and none is missing. What's
+  allowed, what a move does and both scores all turn with the ball.
+- **Units on the far side can always be reached.** However the ball is held, the four arrow keys
+  lead to the four units that touch this one, and five presses at most lead from any unit to any
+  other. Each of the thirty is picked at its own middle on the flat map, and is found by its name,
+  as the inspector's list does it. That the ball then turns to show the unit is only tested.
+
+Playing:
+
+- The moves that are allowed are just the ones above, and the list of moves has each of them once.
+  Each puts in or takes out one unit and passes the turn, and only a pull costs a pull or bars a slot.
+- A unit locks when both its holders are in, and no sooner. They're the next units counterclockwise
+  round its two points.
+- A point is claimed by whoever has three of its units, and a score is the number of such points. A
+  point is sealed, which its gold rim shows, when three alike are locked. It then never changes hands.
+- A game is what its moves lead to from an empty ball, and a saved one is cut off at its first
+  forbidden move. Taking back a player's move leaves just the moves before their latest one.
+- There's a move until the ball is complete, which takes at most 42. Then every unit is locked, each
+  player has fifteen, every point is claimed, and the higher score wins.
+- The order of assembly has every unit once, and makes each tuck once, as the later of its units
+  goes in. On a finished ball, each unit belongs to whoever last played in its slot.
+
+The search:
+
+- It gives the same score and good moves as a plain search of the same depth, with no pruning,
+  memory or turning. It suggests only moves that are allowed, and at least one in any unfinished game.
+- When it calls itself exact, which is when a hint says "With best play", its score is the true
+  final lead, and a hint's moves are just those that keep it.
+- It always ends. That it never panics isn't proved, so these claims, and the one about turning, are
+  about the searches that return.
 
 ## What's only tested
 
-- **Units on the far side can always be reached.** From generated poses, each of the thirty can be
-  brought to the front and picked, and the arrow keys reach them all. The flat map shows all thirty
-  at once, and the inspector lists them.
-- The search gives the same scores and moves as a plain one with no pruning, memory or turning.
+- Any unit can be brought to the front of the ball and picked there, from generated poses and on the
+  page. Each arrow leads the way that it points. These rest on sines and cosines.
+- The sixty turns move the ball that's drawn rigidly, and the flaps that are drawn are those that lock.
+- How deep the search gets within its budget, beyond two moves, and that each opponent outscores the
+  one below it. Before the end, an estimate is only a guess.
 - Where no two positions that can still arise are turns of each other, a hint counts no turned copies.
-- A game ends within 42 moves, with fifteen units each. A gold-rimmed point never changes hands.
-- The diagram has every unit once, in its player's color, and has all sixty tucks.
-- All that the page shows and does, including colors read back from its canvases, interrupted
-  gestures, damaged saves and two tabs at once.
+- All that the page shows and does, including the words of a hint, the diagram's steps, gold rims and
+  colors read back from its canvases, interrupted gestures, damaged saves and two tabs at once.
 
 The five pictures of folding a unit were worked out from its geometry, and not tried on paper.
 
@@ -78,6 +104,9 @@ The five pictures of folding a unit were worked out from its geometry, and not t
 | paint/ | Painting a scene on a 2D canvas. |
 | state/ | The saved game, the camera, and what the person is looking at. |
 | views/ | The screens. |
+
+Claims stand beside the code that they're about, and longer proofs are in the `_proof` files.
+search/best_play.stet defines what the search is proved to find.
 
 It uses Stet's look, icons, dialog, shortcuts and extra/gestures. It leaves extra/zoomable, since the
 ball turns and doesn't pan, and extra/undo, since the saved moves are already the history. It leaves
