@@ -14,3 +14,67 @@ test "a hint that arrives after a unit is chosen doesn't take its place" {
   tab.press("enter")
   expect report(tab).starts_with("Coral inserted DE")
 }
+
+// Each of these comes in two halves: choosing a unit, and then playing it.
+type Way = arrows | list | finger_on_ball | finger_on_map | slow_click | slow_tap
+
+fn touch(tab: BrowserTab, target: Str, name: Str) {
+  (x, y) = driver.pixel(tab, target, if target == the_ball { on_ball(name) } else { on_map(name) })
+  tab.finger_down(target, x, y)
+}
+
+fn tap_on(tab: BrowserTab, target: Str, name: Str) {
+  touch(tab, target, name)
+  tab.finger_up()
+}
+
+fn choose_de(tab: BrowserTab, way: Way) {
+  match way {
+    :arrows => tab.press_in(the_ball, "down")
+    :list => tab.type("Unit to inspect", "DE: empty")
+    :finger_on_ball => tap_on(tab, the_ball, "DE")
+    :finger_on_map => tap_on(tab, the_map, "DE")
+    :slow_click => {
+      driver.point_to(tab, the_ball, on_ball("DE"))
+      tab.pointer_down()
+    }
+    :slow_tap => touch(tab, the_ball, "DE")
+  }
+}
+
+fn play_de(tab: BrowserTab, way: Way) {
+  match way {
+    :arrows => tab.press("enter")
+    :list => tab.click(css(".inspector button"))
+    :finger_on_ball => tap_on(tab, the_ball, "DE")
+    :finger_on_map => tap_on(tab, the_map, "DE")
+    :slow_click => tab.pointer_up()
+    :slow_tap => {
+      tab.finger_up()
+      tap_on(tab, the_ball, "DE")
+    }
+  }
+}
+
+test "however a unit is chosen while a hint is on its way, that's the unit that's played" {
+  set_time_limit(120s)
+  way = each(Way.all)
+  tab = resume_game(examples.six_slots_left)
+  tab.press("h")
+  choose_de(tab, way)
+  expect tab.count(css(".suggestion")) == 0
+  wait(1s)
+  expect tab.texts(css(".suggestion")) == ["Try AE."]
+  play_de(tab, way)
+  expect report(tab).starts_with("Coral inserted DE")
+}
+
+test "a hint does replace a unit that was chosen before it was asked for" {
+  set_time_limit(120s)
+  way = each(Way.arrows, Way.list, Way.finger_on_ball, Way.finger_on_map)
+  tab = resume_game(examples.six_slots_left)
+  choose_de(tab, way)
+  tab.click("Hint")
+  wait(1s)
+  expect tab.value("Unit to inspect") == "AE"
+}
