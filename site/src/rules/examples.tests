@@ -32,6 +32,6 @@ pub const seven_to_five =
 // The same ball, but with every pull spent and KL still empty, so the second player must fill it.
 pub const one_slot_left = "KL KL JL JL IL IL AB KL KL JL JL IL IL " + seven_to_five[3..29 * 3]
 
-// Coral is to play, with AE, DE, EF, IL, JL and KL empty. Every pull is spent, so a hint is quick.
+// Coral is to play, with BG, DE, GK, IL, JL and KL empty. Every pull is spent, so a hint is quick.
 pub const six_slots_left = "KL KL JL JL IL IL AB KL KL JL JL IL IL "
-  + "AC AD AF BC BF BG BK CD CG CH DH DI EI EJ FJ FK GH GK GL HI HL IJ JK"
+  + "AC AD AE AF BC BF BK CD CG CH DH DI EF EI EJ FJ FK GH GL HI HL IJ JK"

@@ -10,7 +10,7 @@ test "a hint that arrives after a unit is chosen doesn't take its place" {
   tab.press_in(the_ball, "down")
   expect tab.value("Unit to inspect") == "DE" and tab.count(css(".suggestion")) == 0
   wait(1s)
-  expect tab.texts(css(".suggestion")) == ["Try AE."]
+  expect tab.texts(css(".suggestion")) == ["Try BG."]
   tab.press("enter")
   expect report(tab).starts_with("Coral inserted DE")
 }
@@ -64,7 +64,7 @@ test "however a unit is chosen while a hint is on its way, that's the unit that'
   choose_de(tab, way)
   expect tab.count(css(".suggestion")) == 0
   wait(1s)
-  expect tab.texts(css(".suggestion")) == ["Try AE."]
+  expect tab.texts(css(".suggestion")) == ["Try BG."]
   play_de(tab, way)
   expect report(tab).starts_with("Coral inserted DE")
 }
@@ -76,5 +76,5 @@ test "a hint does replace a unit that was chosen before it was asked for" {
   choose_de(tab, way)
   tab.click("Hint")
   wait(1s)
-  expect tab.value("Unit to inspect") == "AE"
+  expect tab.value("Unit to inspect") == "BG"
 }
