@@ -11,6 +11,9 @@ pub type Pointer = away | over_ball(Spot) | over_map(Spot)
 var pointer = Pointer.away
 var selected: Unit? = none
 
+// Whether the selection is newer than the last request for a hint.
+var is_fresh = false
+
 // This follows the pose, so it stays right when the ball turns under a pointer that's at rest.
 pub live hovered: Unit? = match @pointer {
   :away => none
@@ -24,16 +27,25 @@ pub fn clear() { (@pointer, @selected) = (:away, none) }
 
 pub fn hover(place: Pointer) { @pointer = place }
 
+fn select(unit: Unit) { (@selected, @is_fresh) = (unit, true) }
+
 // A finger can't hover, so its first tap only inspects a unit.
 pub fn tap(unit: Unit, is_finger: Bool) {
   if not is_finger or @selected == unit { session.play(unit) }
-  @selected = unit
+  select(unit)
 }
 
 pub fn bring_round(unit: Unit) {
   @pointer = :away
-  @selected = unit
+  select(unit)
   camera.face(solid.middle(unit))
+}
+
+pub fn make_way() { @is_fresh = false }
+
+// A hint takes a moment, and by then the person may be about to play something else.
+pub fn suggest(unit: Unit) {
+  if not @is_fresh and not camera.is_held { bring_round(unit) }
 }
 
 pub fn step(arrow: Arrow) {

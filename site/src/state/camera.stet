@@ -5,7 +5,7 @@ import ../shape/space { Pose, Spot, Vector }
 pub const opening_pose = Pose {}.rolled(Spot { x: -0.12, y: -0.14 })
 
 pub var pose = opening_pose
-var is_held = false
+pub var is_held = false
 
 // A hand on the ball overrules whatever it was doing.
 pub fn hold() {
