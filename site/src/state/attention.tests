@@ -78,3 +78,12 @@ test "a hint does replace a unit that was chosen before it was asked for" {
   wait(1s)
   expect tab.value("Unit to inspect") == "BG"
 }
+
+test "a friend's first tap on the unit that just went in only inspects it" {
+  tab = resume_game("")
+  for expected in ["Coral to play", "Indigo to play", "Indigo to play", "Coral to play"] {
+    tap_on(tab, the_ball, "AB")
+    wait(1s)
+    expect driver.headline(tab) == expected
+  }
+}
