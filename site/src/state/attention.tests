@@ -87,3 +87,40 @@ test "a friend's first tap on the unit that just went in only inspects it" {
     expect driver.headline(tab) == expected
   }
 }
+
+type Change = tapped_in | inserted | undone | tapped_in_and_undone | answered | moved_elsewhere
+
+test "whatever changes the game, it then takes two taps to play the unit that was being inspected" {
+  set_time_limit(180s)
+  (change, target) = (each(Change.all), each(the_ball, the_map))
+  tab = resume_game("KL", against: if change == :answered { "boat" } else { "friend" })
+  before = tab.stored(:local, "game")
+  tap_on(tab, target, "DE")
+  match change {
+    :tapped_in => tap_on(tab, target, "DE")
+    :inserted => tab.click("Insert DE")
+    :undone => tab.click("Undo")
+    :tapped_in_and_undone => {
+      tap_on(tab, target, "DE")
+      tab.click("Undo")
+    }
+    :answered => wait(1s)
+    :moved_elsewhere => tab.store(:local, "game", `{"setup":{"opponent":"friend"},"moves":[29,12]}`)
+  }
+
+  wait(1s)
+  changed = tab.stored(:local, "game")
+  expect changed != before
+  tap_on(tab, target, "DE")
+  expect tab.stored(:local, "game") == changed
+  tap_on(tab, target, "DE")
+  expect tab.stored(:local, "game") != changed and report(tab).contains(" DE")
+}
+
+test "one tap plays a unit that a hint or the list has just brought round" {
+  tab = resume_game(examples.six_slots_left)
+  if each(true, false) { tab.click("Hint") } else { tab.type("Unit to inspect", "BG: empty") }
+  wait(1s)
+  tap_on(tab, the_map, "BG")
+  expect report(tab).starts_with("Coral inserted BG")
+}
