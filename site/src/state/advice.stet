@@ -20,7 +20,7 @@ pub action ask() {
 
   if not @can_ask { return }
   asked_at = session.now
-  attention.make_way()
+  attention.mark_stale()
   found = await computer.think(asked_at, opponent.best_effort)
   @latest = Hint { asked_at, moves: found.good_moves(asked_at), found }
   if @hint is some(hint) { attention.suggest(hint.moves[0]) }

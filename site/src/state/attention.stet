@@ -11,8 +11,14 @@ pub type Pointer = away | over_ball(Spot) | over_map(Spot)
 var pointer = Pointer.away
 var selected: Unit? = none
 
-// Whether the selection is newer than the last request for a hint.
+// Whether the selection was made since the game last changed, and since a hint was last asked for.
 var is_fresh = false
+
+task follow_moves {
+  restart on session.current
+
+  mark_stale()
+}
 
 // This follows the pose, so it stays right when the ball turns under a pointer that's at rest.
 pub live hovered: Unit? = match @pointer {
@@ -29,9 +35,11 @@ pub fn hover(place: Pointer) { @pointer = place }
 
 fn select(unit: Unit) { (@selected, @is_fresh) = (unit, true) }
 
-// A finger can't hover, so its first tap only inspects a unit.
+pub fn mark_stale() { @is_fresh = false }
+
+// A finger can't hover, so its first tap of a turn only inspects a unit.
 pub fn tap(unit: Unit, is_finger: Bool) {
-  if not is_finger or @selected == unit { session.play(unit) }
+  if not is_finger or (@is_fresh and @selected == unit) { session.play(unit) }
   select(unit)
 }
 
@@ -40,8 +48,6 @@ pub fn bring_round(unit: Unit) {
   select(unit)
   camera.face(solid.middle(unit))
 }
-
-pub fn make_way() { @is_fresh = false }
 
 // A hint takes a moment, and by then the person may be about to play something else.
 pub fn suggest(unit: Unit) {

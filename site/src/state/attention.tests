@@ -92,7 +92,10 @@ type Change = tapped_in | inserted | undone | tapped_in_and_undone | answered | 
 
 test "whatever changes the game, it then takes two taps to play the unit that was being inspected" {
   set_time_limit(180s)
-  (change, target) = (each(Change.all), each(the_ball, the_map))
+  change = each(Change.all)
+
+  // The ball turns to show the computer's move, so then only the map has DE in the same place.
+  target = if change == :answered { the_map } else { each(the_ball, the_map) }
   tab = resume_game("KL", against: if change == :answered { "boat" } else { "friend" })
   before = tab.stored(:local, "game")
   tap_on(tab, target, "DE")
