@@ -30,6 +30,15 @@ test "a double click doesn't pull the unit that it inserted" {
   expect headline(tab) == "Indigo to play"
 }
 
+test "a double click that closes the rules doesn't play on the map behind them" {
+  tab = driver.resume_game("AB KL")
+  tab.resize(1280, 800)
+  tab.click("Rules")
+  wait(1s)
+  tab.double_click("Close")
+  expect not tab.is_visible("How to play") and driver.report(tab) == "Indigo inserted KL."
+}
+
 test "a drag carries the unit under the pointer along, and plays nothing" {
   tab = open_game()
   click_units(tab, "AC")
