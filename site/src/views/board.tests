@@ -82,3 +82,55 @@ test "the ball turns to show the computer's move on the far side, unless it's be
   expect driver.headline(tab) == "You win, 7 to 5"
   expect tab.value("Unit to inspect") == in_front
 }
+
+const the_page = css("html")
+
+fn press_at(tab: BrowserTab, x: F64, y: F64, is_finger: Bool) {
+  if is_finger {
+    tab.finger_down(the_page, x, y)
+    tab.finger_up()
+  } else {
+    tab.point_at(the_page, x, y)
+    tab.pointer_down()
+    tab.pointer_up()
+  }
+}
+
+test "no button that uncovers the game plays a move when it's pressed twice" {
+  set_time_limit(120s)
+
+  // In each of these windows, the button lies over an empty slot of the ball or the map.
+  (opener, button, width, height) = each(
+    ("Rules", "Close", 1280, 800),
+    ("New game", "Start over", 900, 700),
+    ("New game", "Back to your game", 700, 600),
+    ("New game", "Back to your game", 700, 1000),
+  )
+  is_finger = each(false, true)
+  tab = resume_game("AB KL")
+  tab.resize(width, height)
+  tab.click(opener)
+  wait(1s)
+  tab.hover(button)
+  box = tab.bounding_box(button)
+  (x, y) = (box.x + box.width / 2.0, box.y + box.height / 2.0)
+  tab.click(button)
+  wait(1s)
+  expected = driver.report(tab)
+
+  // After one tap on that slot, a stray one would be its second.
+  if is_finger { press_at(tab, x, y, is_finger) }
+  tab.click(opener)
+  wait(1s)
+  if is_finger {
+    tab.tap(button)
+    press_at(tab, x, y, is_finger)
+  } else {
+    tab.double_click(button)
+  }
+
+  wait(1s)
+  expect driver.report(tab) == expected
+  press_at(tab, x, y, is_finger)
+  expect driver.report(tab).starts_with("Coral inserted")
+}
