@@ -33,6 +33,13 @@ live screen = match @chosen_screen {
   else => @chosen_screen
 }
 
+// The second half of a double tap lands on whatever the first uncovered, and may only inspect it.
+task follow_screens {
+  restart on @screen, @shows_rules
+
+  attention.mark_stale()
+}
+
 fn show(next: Screen) {
   @chosen_screen = next
   Window.scroll("html", 0, 0)

@@ -11,7 +11,7 @@ pub type Pointer = away | over_ball(Spot) | over_map(Spot)
 var pointer = Pointer.away
 var selected: Unit? = none
 
-// Whether the selection was made since the game last changed, and since a hint was last asked for.
+// Whether the selection was made after the latest move, change of screen and request for a hint.
 var is_fresh = false
 
 task follow_moves {

@@ -21,6 +21,10 @@ live shown = Scene {
   last_move: session.current.moves.last(),
 }
 
+// The second half of a double click isn't a move: the first may have closed whatever lay over the
+// picture. Only `mousedown` counts clicks, and it follows `pointerdown`.
+var is_second_click = false
+
 fn spot_of(event: PointerEvent) -> Spot {
   Spot { x: 2.0 * event.x / event.width - 1.0, y: 2.0 * event.y / event.height - 1.0 }
 }
@@ -50,6 +54,7 @@ pub view Ball() {
 
   fn press(event: PointerEvent) {
     if event.button != 0 { return }
+    @is_second_click = false
     @pointers.press(event)
     @flick = gestures.Flick()
     camera.hold()
@@ -66,6 +71,7 @@ pub view Ball() {
   fn lift(event: PointerEvent) {
     camera.let_go()
     if @pointers.lift(event) {
+      if @is_second_click { return }
       attention.tap(solid.unit_at(camera.pose, spot_of(event)) else return, event.touch)
     } else if @flick.speed(event.time_stamp) is some((x, y)) {
       camera.coast(roll_for(x, y, event))
@@ -83,6 +89,7 @@ pub view Ball() {
     on.keydown={press_key(event)}
     on.pointerleave={attention.hover(:away)}
     on.pointerdown={press(event)}
+    on.mousedown={@is_second_click = event.click_count > 1}
     on.pointermove={move(event)}
     on.pointerup={lift(event)}
     on.pointercancel={
@@ -95,8 +102,14 @@ pub view Ball() {
 pub view FlatMap() {
   var pointers = gestures.Pointers()
 
+  fn press(event: PointerEvent) {
+    if event.button != 0 { return }
+    @is_second_click = false
+    @pointers.press(event)
+  }
+
   fn lift(event: PointerEvent) {
-    if not @pointers.lift(event) { return }
+    if not @pointers.lift(event) or @is_second_click { return }
     unit = flat.unit_at(spot_of(event)) else return
     camera.face(solid.middle(unit))
     attention.tap(unit, event.touch)
@@ -109,7 +122,8 @@ pub view FlatMap() {
     pixels={760}
     aria-label="A flat map of all thirty units"
     class.clickable={@is_clickable}
-    on.pointerdown={if event.button == 0 { @pointers.press(event) }}
+    on.pointerdown={press(event)}
+    on.mousedown={@is_second_click = event.click_count > 1}
     on.pointermove={
       _ = @pointers.move(event)
       if not event.touch { attention.hover(:over_map(spot_of(event))) }

@@ -108,7 +108,10 @@ test "no button that uncovers the game plays a move when it's pressed twice" {
   )
   is_finger = each(false, true)
   tab = resume_game("AB KL")
+  saved = tab.stored(:local, "game")
   tab.resize(width, height)
+
+  // Press it once, to see where it is and what it leads to.
   tab.click(opener)
   wait(1s)
   tab.hover(button)
@@ -117,6 +120,7 @@ test "no button that uncovers the game plays a move when it's pressed twice" {
   tab.click(button)
   wait(1s)
   expected = driver.report(tab)
+  tab.store(:local, "game", saved)
 
   // After one tap on that slot, a stray one would be its second.
   if is_finger { press_at(tab, x, y, is_finger) }
