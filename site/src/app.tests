@@ -104,6 +104,14 @@ test "the shortcuts work in a game, but not behind the rules or the welcome scre
   expect driver.report(tab) == "Indigo inserted KL."
 }
 
+test "holding U down takes back just one move" {
+  tab = driver.resume_game("AB KL AC")
+  tab.key_down("u")
+  tab.key_repeat("u")
+  tab.key_up("u")
+  expect driver.report(tab) == "Indigo inserted KL."
+}
+
 test "every screen fits a small phone" {
   tab = driver.resume_game(examples.seven_to_five)
   tab.resize(340, 700)
