@@ -112,6 +112,30 @@ test "holding U down takes back just one move" {
   expect driver.report(tab) == "Indigo inserted KL."
 }
 
+// What the page says, and the unit that's in front, after a key has repeated this many times.
+fn after_holding(key: Str, repeats: Int) -> Text {
+  tab = driver.resume_game(examples.six_slots_left, browser: "held for {repeats}")
+  tab.type("Unit to inspect", "DE: empty")
+  wait(1s)
+  tab.focus(the_ball)
+  tab.key_down(key)
+  for _ in 0..repeats {
+    wait(700ms)
+    tab.key_repeat(key)
+  }
+
+  tab.key_up(key)
+  wait(1s)
+  if not tab.is_visible("How to play") { point_to(tab, the_ball, Spot {}) }
+  tab.screen() + tab.value("Unit to inspect")
+}
+
+test "a shortcut, or a key that plays, does no more when it's held than when it's pressed" {
+  set_time_limit(180s)
+  key = each(commands.all.map(command => command.keys) + ["enter", "space"])
+  expect after_holding(key, 1) == after_holding(key, 0)
+}
+
 test "every screen fits a small phone" {
   tab = driver.resume_game(examples.seven_to_five)
   tab.resize(340, 700)
