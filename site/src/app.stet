@@ -53,7 +53,8 @@ fn start(setup: Setup) {
 }
 
 fn press_key(event: KeyEvent) {
-  if @screen != :play { return }
+  // A held U would otherwise take back the whole game, and there's no Redo.
+  if @screen != :play or event.repeat { return }
   command = @listener.press(event, commands.all) else return
   match command {
     :turn_over => camera.turn_over()
