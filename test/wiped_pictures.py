@@ -5,6 +5,15 @@ import functools, http.server, json, os, shutil, signal, subprocess, sys, tempfi
 
 FINISHED = {"setup": {"opponent": "friend"}, "moves": list(range(30))}
 
+# Each screen's words, how many pictures the page then has, and the button that leads to the next.
+SCREENS = [
+    ("The ball is finished", 2, "Rules"),
+    ("How to play", 6, "Close"),
+    ("The ball is finished", 2, "See how to fold it"),
+    ("Fold this ball", 7, "New game"),
+    ("Play against", 1, "Back to your game"),
+]
+
 # Wipes the pictures, and gives how many there are and the labels of those that don't come back.
 WIPE = """(async () => {
   const frames = async () => { for (let i = 0; i < 5; i++) await new Promise(requestAnimationFrame) }
@@ -61,10 +70,15 @@ def check(tab, address):
     tab.call("Page.enable")
     save = f"localStorage.game = {json.dumps(json.dumps(FINISHED))}"
     tab.call("Page.addScriptToEvaluateOnNewDocument", source=save)
+    # Otherwise the welcome screen's ball spins, and is painted again at each frame anyway.
+    stillness = {"name": "prefers-reduced-motion", "value": "reduce"}
+    tab.call("Emulation.setEmulatedMedia", features=[stillness])
     tab.call("Page.navigate", url=address)
-    tab.wait_for("The ball is finished")
-    found = tab.run(WIPE)
-    assert found == [2, []], found
+    for text, pictures, way_on in SCREENS:
+        tab.wait_for(text)
+        found = tab.run(WIPE)
+        assert found == [pictures, []], (text, found)
+        tab.run(f"[...document.querySelectorAll('button')].find(it => it.innerText == '{way_on}').click()")
 
 
 def main():
