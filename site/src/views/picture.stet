@@ -6,12 +6,18 @@ import ../paint/scene { Scene }
 
 pub type Form = round | flat
 
-// A square canvas that's painted again whenever its scene changes, and only then.
+// A square canvas that's painted again whenever its scene changes, or the browser wipes it.
 pub view Picture(scene: Scene, pixels: Int, form: Form = :round, ...canvas) {
   var surface: HTMLCanvasElement? = none
+  var wipes = 0
+
+  fn attach(element: HTMLCanvasElement) {
+    @surface = element
+    element.on_contextrestored(_ => @wipes += 1)
+  }
 
   task repaint {
-    restart on scene, @surface is none
+    restart on scene, @surface is none, @wipes
 
     fresh_pen = pen.start(@surface else return) else return
     match form {
@@ -20,5 +26,5 @@ pub view Picture(scene: Scene, pixels: Int, form: Form = :round, ...canvas) {
     }
   }
 
-  <canvas width={pixels} height={pixels} role="img" on.mount={@surface = element} ...></canvas>
+  <canvas width={pixels} height={pixels} role="img" on.mount={attach(element)} ...></canvas>
 }
