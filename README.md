@@ -8,7 +8,14 @@ It's written in Stet, whose pages are experimental. It has been tried only in Ch
     stet run --watch    # serves the page, and needs Node 22.15 or later
     stet prove          # proves the claims
     stet test           # runs the tests, which need Chromium
+    stet test --scripts # also runs test/ on the built site, which needs Python 3.10 or later
     stet release        # writes the site to site/dist
+
+## Open questions
+
+- Should a finished ball be kept? Start over erases it, and its diagram, without asking.
+- Should there be a Redo? A move that's undone is gone, and the computer may answer differently.
+- Should the page say when a saved game can't be read? It just shows the welcome screen.
 
 ## How to play
 
@@ -21,6 +28,13 @@ tap once to inspect and again to play. With a keyboard, Tab to the ball and use 
 T turns the ball over, U undoes and H gives a hint. The game is kept in your browser. On a phone
 held sideways, the ball, whose turn it is and both scores show together, in a window as small as
 568 by 320. Scroll down for the rest.
+
+So that nothing is played or lost by accident:
+
+- A finger's first tap after a move, Undo or a change of screen only inspects.
+- The second half of a mouse's double click on the ball or the map does nothing.
+- A shortcut acts once, however long its key is held.
+- A hint turns the ball to its move, unless you've chosen a unit since asking, or are holding the ball.
 
 The brief left these open, so they're this page's choices:
 
@@ -91,6 +105,8 @@ The search:
 - Where no two positions that can still arise are turns of each other, a hint counts no turned copies.
 - All that the page shows and does, including the words of a hint, the diagram's steps, gold rims and
   colors read back from its canvases, interrupted gestures, damaged saves and two tabs at once.
+- That a tap, click or key plays the move that was meant, and no other.
+- That each picture is painted again if the browser wipes it.
 
 The five pictures of folding a unit were worked out from its geometry, and not tried on paper.
 
