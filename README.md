@@ -1,7 +1,8 @@
 # Thirty Folds Make a Ball
 
 A game for two on a 30-unit Sonobe ball. Play a friend, or one of three computer opponents. When the
-ball is full, the page gives you a diagram to print, for folding that same ball from paper.
+ball is full, the page gives you a diagram to print, for folding that same ball from paper. Finished
+games stay on a shelf, to replay or to send as a link.
 
 It's written in Stet, whose pages are experimental. It has been tried only in Chromium.
 
@@ -10,12 +11,6 @@ It's written in Stet, whose pages are experimental. It has been tried only in Ch
     stet test           # runs the tests, which need Chromium
     stet test --scripts # also runs test/ on the built site, which needs Python 3.10 or later
     stet release        # writes the site to site/dist
-
-## Open questions
-
-- Should a finished ball be kept? Start over erases it, and its diagram, without asking.
-- Should there be a Redo? A move that's undone is gone, and the computer may answer differently.
-- Should the page say when a saved game can't be read? It just shows the welcome screen.
 
 ## How to play
 
@@ -50,6 +45,37 @@ A hint's **Turned copies skipped** counts the times that the search skipped a po
 already weighed a turned copy: a different position on the ball, held still, that a turn makes the
 same. A position that's reached again by other moves is skipped too, but isn't counted. Copies among
 your own next moves aren't in the figure, since the panel's first line gives those.
+
+## The shelf, replays and links
+
+Every game goes on the **shelf** as it finishes, and so does a finished game that an older page saved.
+The shelf is kept in your browser, newest first, and has no limit.
+
+- Two games are the same if they have the same moves, papers, opponent and side. Side doesn't count
+  between friends. A game that's already there stays one entry, in its place.
+- Remove asks first. A removed game stays off until it's finished or kept again, and is then the newest.
+- If a game can't be stored, the page says so. A damaged entry is left out, and the rest still show.
+
+Choose an entry to **replay** it. You can go to any move, inspect any unit, ask for a hint and see how
+to fold the finished ball, but nothing can be played or undone. Players go by their papers. The
+inspector goes to each move's unit, as it does when you play one. Your own game waits meanwhile, even
+on the computer's turn, and comes back with its ball turned as you left it.
+
+**Copy link** gives the page's address, then `#`, then the first paper, the opponent, your side and the
+moves, as in `#amber-crane-second-AB-AE-AC` and so on. Opening it shows the replay, and stores nothing
+until you press Keep.
+
+- A link with an unknown word, a forbidden move, too few moves or too many is refused whole. Words
+  have to be spelled just as the page writes them, capitals included.
+- Between friends the page always writes `first`, and reads `second` as the same game.
+- Leaving a link's replay takes it out of the address, so a reload shows your own game.
+
+These always hold:
+
+- A finished ball leaves the shelf only when you remove it, even with two tabs open.
+- The shelf, a replay or a link never changes the game under way. Only a move, Undo or a new game can.
+- Every finished game's link opens exactly that game, and no link or shelf entry ever shows a move
+  that the rules forbid.
 
 ## What's proved
 
