@@ -1,11 +1,12 @@
 // A game for two, played by slotting paper units into a ball.
 import site
 import widgets/shortcuts
+import ./record/setup { Setup }
 import ./state/advice
 import ./state/attention
 import ./state/camera
 import ./state/commands
-import ./state/session { Setup }
+import ./state/session
 import ./views/diagram { Diagram }
 import ./views/play { Play }
 import ./views/rulebook { Rulebook }

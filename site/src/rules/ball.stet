@@ -67,7 +67,15 @@ pub fn point_name(point: Point) -> Text { letters[point..point + 1] }
 // A unit is named for its points, as in "AB".
 pub fn unit_name(unit: Unit) -> Text { point_name(ends[unit].0) + point_name(ends[unit].1) }
 
-pub fn unit_named(name: Str) -> Unit? { units.first_where(unit => unit_name(unit) == name) }
+pub fn unit_named(name: Str) -> Unit? {
+  claim if result is some(unit) {
+    unit_name(unit) == name
+  } else {
+    every unit: Unit { unit_name(unit) != name }
+  }
+
+  units.first_where(unit => unit_name(unit) == name)
+}
 
 // Reads a list that's written in the source, such as "AB KL".
 pub fn units_named(names: Str) -> List<Unit> {
@@ -103,6 +111,15 @@ pub proof fn units_meet_in_fives() { claim units_at.size == 12 and has_five_unit
 // The inspector goes through `units`, and finds the one that's chosen by its name.
 pub proof fn every_unit_can_be_picked_from_a_list(unit: Unit) {
   claim units.size == 30 and units[unit] == unit and has_a_name_for_each_unit
+}
+
+pub proof fn names_differ(unit: Unit, other: Unit) {
+  claim (unit_name(unit) == unit_name(other)) == (unit == other)
+
+  prove unit_name(unit).bytes[0] == letters[ends[unit].0]
+    and unit_name(unit).bytes[1] == letters[ends[unit].1]
+  prove unit_name(other).bytes[0] == letters[ends[other].0]
+    and unit_name(other).bytes[1] == letters[ends[other].1]
 }
 
 // At each of a unit's two points, it's held by the next unit counterclockwise, and by no other.

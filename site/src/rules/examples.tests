@@ -35,3 +35,28 @@ pub const one_slot_left = "KL KL JL JL IL IL AB KL KL JL JL IL IL " + seven_to_f
 // Coral is to play, with BG, DE, GK, IL, JL and KL empty. Every pull is spent, so a hint is quick.
 pub const six_slots_left = "KL KL JL JL IL IL AB KL KL JL JL IL IL "
   + "AC AD AE AF BC BF BK CD CG CH DH DI EF EI EJ FJ FK GH GL HI HL IJ JK"
+
+// A draw in 38 moves. Its fifteenth pulls out BF, and Indigo could have won at its last.
+pub const six_all = "BC BF FJ GH GK GL AC DI IL KL CD IJ EI JK BF EJ HI CG AD "
+  + "AF AF AE AF EF AE FK DH HL DE CH JL GK BG GK AB AE BF BK"
+
+// The same game, but Indigo finds that win, by 7 to 5 in 40 moves.
+pub const five_to_seven = six_all[..37 * 3] + "BF BK BF"
+
+// What follows the "#" in a game's link.
+pub fn link(moves: Str, setup: Str = "coral-friend-first") -> Text {
+  "{setup}-{moves.replace(" ", "-")}"
+}
+
+// The moves of a whole game, each picked by one of the choices.
+pub fn whole_game(choices: [u8; 42]) -> List<Unit> {
+  var reached = Position {}, made = List<Unit>()
+  for choice in choices {
+    if reached.is_complete() { break }
+    moves = reached.moves()
+    made.push(moves[Int(choice) % moves.size])
+    reached = reached.after(made[made.size - 1])
+  }
+
+  made
+}

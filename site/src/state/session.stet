@@ -1,15 +1,10 @@
 // The game that's being played. It's kept in the browser, and is the same in every tab.
 import json { Json }
 import storage
-import ../paint/paper { Papers }
+import ../record/setup { Setup }
 import ../rules/ball { Unit }
 import ../rules/game { Game }
 import ../rules/position { Player }
-import ../search/opponent { Opponent }
-
-// `seat` is the side that the person takes against the computer.
-pub data Setup { papers: Papers = :sunset, opponent: Opponent = :boat, seat: Player = :first }
-pub Setup is Json
 
 data Saved { setup: Setup? = none, moves: List<Unit> = [] }
 Saved is Json

@@ -2,13 +2,14 @@
 import icons { Icon }
 import ../paint/paper { Paper, Papers }
 import ../paint/scene { Scene }
+import ../record/setup { Setup }
 import ../rules/ball
 import ../rules/game { Game }
 import ../rules/position { Player }
 import ../search/opponent { Opponent }
 import ../shape/space { Spot }
 import ../state/camera
-import ../state/session { Setup }
+import ../state/session
 import ./picture { Picture }
 
 pub view Welcome(on.start: Setup, on.resume) {

@@ -1,0 +1,26 @@
+// A game that was played to its end. The shelf, a replay and a link hold nothing else.
+import ../rules/ball { Unit }
+import ../rules/game { Game }
+import ../rules/position { Position }
+import ./setup { Setup }
+
+pub type Finished { pub readonly setup: Setup, pub readonly game: Game }
+  claim @game.now.is_complete()
+  // Side doesn't count between friends, so it can't tell two of their games apart.
+  claim @setup.opponent != :friend or @setup.seat == :first
+
+pub fn of(setup: Setup, moves: [Unit]) -> Finished? {
+  // It takes every whole game, and never cuts one short or mends it.
+  claim (result is not none) == (Position {}.after_all(moves) is some(end) and end.is_complete())
+  claim if result is some(it) {
+    it.game.moves == moves
+      and it.setup.papers == setup.papers
+      and it.setup.opponent == setup.opponent
+      and (setup.opponent == :friend or it.setup.seat == setup.seat)
+  }
+
+  played = Game(moves)
+  if played.moves.size < moves.size or not played.now.is_complete() { return none }
+  seat = if setup.opponent == :friend { :first } else { setup.seat }
+  Finished { setup: Setup { ..setup, seat }, game: played }
+}

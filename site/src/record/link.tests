@@ -1,0 +1,48 @@
+import ../rules/examples { seven_to_five, units }
+
+test "a link has the first paper, the opponent, the person's side and the moves" {
+  chosen = Setup { papers: :kingfisher, opponent: :crane, seat: :second }
+  played = finished.of(chosen, units(seven_to_five)) else panic("unfinished")
+  expect write(played)
+    == "amber-crane-second-AB-AE-AC-AF-AD-BF-BC-BK-BG-CH-CG-CD-DE-DH-DI-GH-EF-EI-EJ-GL-FJ-HI-FK-JL"
+      + "-GK-IJ-IL-JK-HL-KL"
+}
+
+test "any finished game's link opens that game" (chosen: Setup, choices: [u8; 42]) {
+  moves = examples.whole_game(choices)
+  played = finished.of(chosen, moves) else panic("unfinished")
+  expect parse(write(played)) == played and played.game.moves == moves
+}
+
+test "side doesn't count between friends" {
+  opened = parse(examples.link(seven_to_five, setup: "rose-friend-second"))
+  expect opened.map(write) == examples.link(seven_to_five, setup: "rose-friend-first")
+}
+
+test "a link with a wrong move, or too few or too many, is refused whole" {
+  moves = each(
+    seven_to_five[..29 * 3 - 1].text(),
+    seven_to_five + " AB",
+    seven_to_five[..7 * 3] + "AB " + seven_to_five[7 * 3..] + " AB",
+    "AB AL " + seven_to_five[3..],
+    "BA " + seven_to_five[3..],
+    seven_to_five.lower_ascii(),
+    seven_to_five + " ",
+    seven_to_five + " é",
+    "",
+  )
+  expect parse(examples.link(moves)) is none
+}
+
+test "a link whose first three words aren't a setup is refused" {
+  words = each(
+    "coral-heron-first",
+    "indigo-friend-first",
+    "sunset-friend-first",
+    "coral-friend-third",
+    "friend-coral-first",
+    "coral-friend",
+    "",
+  )
+  expect parse(examples.link(seven_to_five, setup: words)) is none and parse(words) is none
+}
