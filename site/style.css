@@ -24,6 +24,8 @@ canvas { display: block; width: 100%; height: auto }
 
 .page { max-width: 96rem; margin: auto; padding: 0 clamp(0.75rem, 2.2vw, 2rem) 1rem; background: none }
 
+.unsaved { position: sticky; top: 0; z-index: 1; background: var(--sheet) }
+
 .masthead { display: flex; align-items: center; gap: 0.5rem; min-height: 4.25rem }
 .masthead h1 { margin-right: auto; font-size: clamp(1.15rem, 4vw, 1.7rem) }
 
@@ -108,7 +110,19 @@ figcaption { margin-top: 0.25rem; color: var(--soft-ink); font-size: 0.8rem; tex
   .stage, .survey figure { justify-self: center; width: min(100%, var(--picture-width)) }
 }
 
+/* Away from the game, a phone's masthead gives its room to the way back. */
+@media (max-width: 44rem) {
+  .away .new { display: none }
+}
+
+@media (max-width: 35rem) {
+  .masthead { gap: 0.35rem }
+  .masthead button { padding-inline: 0.55rem }
+  .masthead .back { margin-right: auto }
+  .away h1 { display: none }
+}
+
 @media print {
   html, body { background: none }
-  .masthead button { display: none }
+  .masthead button, .unsaved { display: none }
 }

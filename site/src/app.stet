@@ -7,29 +7,36 @@ import ./state/attention
 import ./state/camera
 import ./state/commands
 import ./state/session
+import ./state/shelf
 import ./views/diagram { Diagram }
 import ./views/play { Play }
 import ./views/rulebook { Rulebook }
+import ./views/gallery { Shelf }
 import ./views/welcome { Welcome }
 
 const config = site.Config { base: "./", wasm: ["site/src/search/search"] }
 
 // Nothing but a move, Undo or a new game writes the saved game, so nothing else can undo a lock.
+// The game is stored as a text, and only the shelf as files.
 claim never uses Storage.set except [
   session.play,
   session.play_for_computer,
   session.undo,
   session.start,
+  Storage.set_file,
 ]
 
-type Screen = welcome | play | diagram
+// A ball leaves the shelf only after a yes.
+claim never uses shelf.remove except [shelf.ask_to_remove]
+
+type Screen = welcome | play | diagram | shelf
 
 var listener = shortcuts.Listener()
 var shows_rules = false
 var chosen_screen = Screen.play
 
 live screen = match @chosen_screen {
-  _ if not session.has_started => Screen.welcome
+  :play | :diagram if not session.has_started => Screen.welcome
   :diagram if not session.now.is_complete() => Screen.play
   else => @chosen_screen
 }
@@ -72,20 +79,36 @@ view Page() {
     style.--first={session.papers.first.css}
     style.--second={session.papers.second.css}
   >
+    if shelf.has_failed {
+      <p class="alert danger unsaved" role="alert">
+        "This browser couldn’t store your shelf. Its latest changes will be lost when you leave."
+      </p>
+    }
     if @screen != :welcome { <Masthead/> }
     match @screen {
-      :welcome => <Welcome on.start={start(value)} on.resume={show(:play)}/>
+      :welcome => <Welcome
+        on.start={start(value)}
+        on.resume={show(:play)}
+        on.browse={show(:shelf)}
+      />
       :play => <Play on.fold={show(:diagram)}/>
       :diagram => <Diagram on.back={show(:play)}/>
+      :shelf => <Shelf/>
     }
     if @shows_rules { <Rulebook on.close={@shows_rules = false}/> }
   </div>
 }
 
 view Masthead() {
-  <header class="masthead">
+  live is_away = @screen == :shelf and session.has_started
+
+  <header class="masthead" class.away={@is_away}>
     <h1>"Thirty Folds Make a Ball"</h1>
+    if @is_away {
+      <button class="back" on.click={show(:play)}>"Back to your game"</button>
+    }
+    if @screen != :shelf { <button on.click={show(:shelf)}>"Shelf"</button> }
     <button on.click={@shows_rules = true}>"Rules"</button>
-    <button on.click={show(:welcome)}>"New game"</button>
+    <button class="new" on.click={show(:welcome)}>"New game"</button>
   </header>
 }

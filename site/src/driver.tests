@@ -1,6 +1,7 @@
 // Steps and questions that the page tests share.
 import json
 import test_tabs { BrowserTab, TestColor, css, open_blank_tab, open_tab, wait }
+import ./record/shelving { Entry }
 import ./rules/ball
 import ./rules/examples
 import ./shape/flat
@@ -19,15 +20,26 @@ pub fn open_game(against: Str = "A friend on this screen") -> BrowserTab {
   tab
 }
 
+pub fn saved_game(moves: Str, against: Str = "friend") -> Text {
+  json.fill(`{"setup": {"opponent": ?}, "moves": ?}`, against, examples.units(moves))
+}
+
 // Opens a saved game, which is quicker than playing up to it.
 pub fn resume_game(moves: Str, against: Str = "friend", browser: Str = "tab") -> BrowserTab {
   tab = open_blank_tab(browser: browser)
-  saved = json.fill(`{"setup": {"opponent": ?}, "moves": ?}`, against, examples.units(moves))
-  tab.store(:local, "game", saved)
+  tab.store(:local, "game", saved_game(moves, against: against))
   tab.visit("/")
   tab.set_frame_rate(10)
   tab
 }
+
+// Puts a game on the shelf, as another tab would.
+pub fn shelve(tab: BrowserTab, link: Str, place: Int = 1) {
+  tab.store_file("shelf/{link}", json.encode(Entry.kept(place)).bytes)
+}
+
+// The result and the length of each game on the shelf that's showing.
+pub fn entries(tab: BrowserTab) -> List<Text> { tab.texts(css(".entry b, .entry .length")) }
 
 pub fn report(tab: BrowserTab) -> Text { tab.texts(css(".news p")).join("") }
 

@@ -1,4 +1,6 @@
 // The game in words.
+import ../record/finished { Finished }
+import ../record/setup { Setup }
 import ../rules/ball { Unit }
 import ../rules/game { Game }
 import ../rules/position { Player, Position }
@@ -19,9 +21,24 @@ pub fn headline() -> Text {
     some(:drawn) => "A draw, six all"
     some(:won(player)) => {
       verb = if session.is_solo(player) { "win" } else { "wins" }
-      "{who(player)} {verb}, {now.score(player)} to {now.score(player.rival())}"
+      "{who(player)} {verb}, {tally(now, player)}"
     }
   }
+}
+
+// How a game ended, with the players named by their papers.
+pub fn result_of(played: Finished) -> Text {
+  some(:won(player)) = played.game.outcome() else return "A draw, six all"
+  "{played.setup.papers.of_player(player).title} wins, {tally(played.game.now, player)}"
+}
+
+fn tally(end: Position, winner: Player) -> Text {
+  "{end.score(winner)} to {end.score(winner.rival())}"
+}
+
+pub fn cast_of(chosen: Setup) -> Text {
+  if chosen.opponent == :friend { return "Between friends" }
+  "{chosen.opponent.title} played {chosen.papers.of_player(chosen.seat.rival()).title}"
 }
 
 pub fn last_move() -> Text {

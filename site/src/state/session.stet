@@ -1,10 +1,12 @@
 // The game that's being played. It's kept in the browser, and is the same in every tab.
 import json { Json }
 import storage
+import ../record/finished
 import ../record/setup { Setup }
 import ../rules/ball { Unit }
 import ../rules/game { Game }
 import ../rules/position { Player }
+import ./shelf
 
 data Saved { setup: Setup? = none, moves: List<Unit> = [] }
 Saved is Json
@@ -18,6 +20,15 @@ pub live current = Game(@saved.value.moves)
 pub live now = @current.now
 pub live is_computers_turn = is_solo(@now.mover.rival()) and not @now.is_complete()
 
+live result = finished.of(@setup, @current.moves)
+
+// An older page may have finished the game, or the shelf may have failed to store it.
+task shelve_what_is_found {
+  restart on @result
+
+  shelf.adopt(@result else return)
+}
+
 // Whether this player is a person who's facing the computer.
 pub fn is_solo(player: Player) -> Bool { @setup.opponent != :friend and player == @setup.seat }
 
@@ -28,7 +39,13 @@ pub fn start(chosen: Setup) { @saved.set(Saved { setup: chosen }) }
 // If another tab has just changed the game, its change stands.
 fn save_moves(moves: List<Unit>) {
   seen = @saved.value
-  @saved.change(latest => if latest == seen { latest.moves = copy moves })
+  is_made = @saved.change(latest => {
+    if latest != seen { return false }
+    latest.moves = copy moves
+    true
+  })
+
+  if is_made and @result is some(played) { shelf.keep(played) }
 }
 
 pub fn can_play(unit: Unit) -> Bool { not @is_computers_turn and @now.allows(unit) }

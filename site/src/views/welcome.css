@@ -1,4 +1,5 @@
 .welcome {
+  position: relative;
   display: grid;
   grid-template-columns: minmax(0, 40rem) minmax(0, 32rem);
   gap: 0 3.5rem;
@@ -6,6 +7,8 @@
   align-items: center;
   min-height: calc(100dvh - 1rem);
 }
+
+.browse { position: absolute; top: 1rem; right: 0 }
 
 form { display: grid; gap: 1.1rem }
 h1 { font-size: clamp(2.3rem, 5vw, 3.8rem); line-height: 1 }

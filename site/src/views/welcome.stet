@@ -12,7 +12,7 @@ import ../state/camera
 import ../state/session
 import ./picture { Picture }
 
-pub view Welcome(on.start: Setup, on.resume) {
+pub view Welcome(on.start: Setup, on.resume, on.browse) {
   var draft = session.setup
   live is_under_way = not session.current.moves.is_empty()
 
@@ -35,6 +35,7 @@ pub view Welcome(on.start: Setup, on.resume) {
         }
       </div>
     </form>
+    <button class="browse" on.click={on.browse()}>"Shelf"</button>
   </main>
 }
 

@@ -1,0 +1,60 @@
+// The finished games that are kept in the browser. Each is stored by itself, so that neither
+// another tab's save nor a damaged entry can cost the rest.
+import storage
+import widgets/dialog
+import ../record/finished { Finished }
+import ../record/link
+import ../record/shelving { Entry }
+import ./news
+
+const folder = "shelf"
+
+live entries = storage.records<Entry>(folder, shows_notice: false)
+
+// A game that may belong on the shelf, if only the browser had let it be looked up.
+var unchecked: Text? = none
+
+pub live rows = shelving.rows(@entries.all)
+pub live is_loading = @entries.is_loading
+pub live is_unavailable = @entries.is_unavailable
+pub live has_failed = @entries.has_failed or (@unchecked is some(key) and not @entries.all.has(key))
+
+fn put(key: Str) {
+  @entries.set(key, shelving.entry_for(@entries.all, key, Clock.now().ms()))
+}
+
+pub action keep(played: Finished) {
+  queue if running
+
+  await until not @entries.is_loading
+  put(link.write(played))
+}
+
+// Keeps a game that was found already finished, unless the shelf has had it before.
+pub action adopt(played: Finished) {
+  queue if running
+
+  key = link.write(played)
+  await until not @entries.is_loading
+
+  // A tab that has been asleep may not have heard of a removal yet, so this asks the disk too.
+  match await Storage.get_file("{folder}/{key}") {
+    :missing => if not @entries.all.has(key) { put(key) }
+    :found(_) => {}
+    :failed(_) => @unchecked = key
+  }
+}
+
+pub fn ask_to_remove(played: Finished) {
+  claim before remove(_) { dialog.confirm returned true }
+
+  is_agreed = await dialog.confirm(
+    "Remove this ball?",
+    detail: "{news.result_of(played)}, in {played.game.moves.size} moves. Its replay and its diagram go with it.",
+    accept: "Remove it",
+    is_destructive: true,
+  )
+  if is_agreed { remove(played) }
+}
+
+fn remove(played: Finished) { @entries.set(link.write(played), :removed) }

@@ -1,0 +1,56 @@
+// The screen that lists the finished games.
+import icons { Icon }
+import widgets/dialog
+import ../paint/scene { Scene }
+import ../record/finished { Finished }
+import ../state/camera
+import ../state/news
+import ../state/shelf
+import ./picture { Picture }
+
+pub view Shelf() {
+  <main class="shelf">
+    <header>
+      <h2>"Your shelf"</h2>
+      if not shelf.rows.is_empty() {
+        <p>"{shelf.rows.size.with_noun("finished ball", "finished balls")}, newest first"</p>
+      }
+    </header>
+    if shelf.is_unavailable {
+      <p class="bare" role="alert">"This browser won’t let the page read your shelf."</p>
+    } else if shelf.rows.is_empty() and not shelf.is_loading {
+      <p class="bare">"The shelf is empty. Finish a ball, and it will be kept here."</p>
+    }
+    <ol tabindex="-1" aria-label="Finished balls">
+      for row in shelf.rows row_height 116 {
+        <Entry played={row.played}/>
+      }
+    </ol>
+    <dialog.ConfirmDialog/>
+  </main>
+}
+
+view Entry(played: Finished) {
+  <li class="entry">
+    <div class="open">
+      <Picture
+        class="floating"
+        scene={Scene {
+          position: played.game.now,
+          papers: played.setup.papers,
+          pose: camera.opening_pose,
+        }}
+        pixels={240}
+        aria-label="The finished ball"
+      />
+      <span class="about">
+        <b>{news.result_of(played)}</b>
+        <span class="length">"{played.game.moves.size} moves"</span>
+        <span class="cast">{news.cast_of(played.setup)}</span>
+      </span>
+    </div>
+    <button class="remove" on.click={await shelf.ask_to_remove(played)}>
+      <Icon name={icons.trash_2}/>"Remove"
+    </button>
+  </li>
+}
