@@ -1,15 +1,19 @@
 // A game for two, played by slotting paper units into a ball.
 import site
 import widgets/shortcuts
+import ./record/finished { Finished }
 import ./record/setup { Setup }
 import ./state/advice
 import ./state/attention
 import ./state/camera
 import ./state/commands
+import ./state/replaying
 import ./state/session
 import ./state/shelf
+import ./state/shown
 import ./views/diagram { Diagram }
 import ./views/play { Play }
+import ./views/playback { Playback }
 import ./views/rulebook { Rulebook }
 import ./views/gallery { Shelf }
 import ./views/welcome { Welcome }
@@ -29,7 +33,7 @@ claim never uses Storage.set except [
 // A ball leaves the shelf only after a yes.
 claim never uses shelf.remove except [shelf.ask_to_remove]
 
-type Screen = welcome | play | diagram | shelf
+type Screen = welcome | play | diagram | shelf | replay
 
 var listener = shortcuts.Listener()
 var shows_rules = false
@@ -49,8 +53,14 @@ task follow_screens {
 }
 
 fn show(next: Screen) {
+  if next != :replay { replaying.close() }
   @chosen_screen = next
   Window.scroll("html", 0, 0)
+}
+
+fn open_replay(played: Finished) {
+  replaying.open(played)
+  show(:replay)
 }
 
 fn start(setup: Setup) {
@@ -62,8 +72,8 @@ fn start(setup: Setup) {
 
 fn press_key(event: KeyEvent) {
   // A held U would otherwise take back the whole game, and there's no Redo.
-  if @screen != :play or event.repeat { return }
-  command = @listener.press(event, commands.all) else return
+  if @screen is not (:play | :replay) or event.repeat { return }
+  command = @listener.press(event, commands.available) else return
   match command {
     :turn_over => camera.turn_over()
     :undo => session.undo()
@@ -76,8 +86,8 @@ view Page() {
   <div
     class="page light"
     on.keydown={press_key(event)}
-    style.--first={session.papers.first.css}
-    style.--second={session.papers.second.css}
+    style.--first={shown.papers.first.css}
+    style.--second={shown.papers.second.css}
   >
     if shelf.has_failed {
       <p class="alert danger unsaved" role="alert">
@@ -93,21 +103,24 @@ view Page() {
       />
       :play => <Play on.fold={show(:diagram)}/>
       :diagram => <Diagram on.back={show(:play)}/>
-      :shelf => <Shelf/>
+      :shelf => <Shelf on.open={open_replay(value)}/>
+      :replay => if shown.replay is some(replay) {
+        <Playback played={replay.played} move={replay.move}/>
+      }
     }
     if @shows_rules { <Rulebook on.close={@shows_rules = false}/> }
   </div>
 }
 
 view Masthead() {
-  live is_away = @screen == :shelf and session.has_started
+  live is_away = @screen is :shelf | :replay and session.has_started
 
   <header class="masthead" class.away={@is_away}>
     <h1>"Thirty Folds Make a Ball"</h1>
     if @is_away {
       <button class="back" on.click={show(:play)}>"Back to your game"</button>
     }
-    if @screen != :shelf { <button on.click={show(:shelf)}>"Shelf"</button> }
+    <button on.click={show(:shelf)}>"Shelf"</button>
     <button on.click={@shows_rules = true}>"Rules"</button>
     <button class="new" on.click={show(:welcome)}>"New game"</button>
   </header>

@@ -38,6 +38,19 @@ pub fn shelve(tab: BrowserTab, link: Str, place: Int = 1) {
   tab.store_file("shelf/{link}", json.encode(Entry.kept(place)).bytes)
 }
 
+// Shelves a game, and opens it from there.
+pub fn replay(tab: BrowserTab, moves: Str, setup: Str = "coral-friend-first") {
+  shelve(tab, examples.link(moves, setup: setup))
+  tab.click("Shelf")
+  tab.click(css(".entry .open", showing: "{examples.units(moves).size} moves"))
+}
+
+pub fn go_to_move(tab: BrowserTab, number: Int) {
+  tab.click(if number == 0 { "First" } else { css("#move-{number}") })
+}
+
+pub fn move_count(tab: BrowserTab) -> Text { tab.texts(css(".count")).join("") }
+
 // The result and the length of each game on the shelf that's showing.
 pub fn entries(tab: BrowserTab) -> List<Text> { tab.texts(css(".entry b, .entry .length")) }
 

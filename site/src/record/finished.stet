@@ -24,3 +24,16 @@ pub fn of(setup: Setup, moves: [Unit]) -> Finished? {
   seat = if setup.opponent == :friend { :first } else { setup.seat }
   Finished { setup: Setup { ..setup, seat }, game: played }
 }
+
+// The game as it stood after this many moves.
+pub fn Finished.up_to(self, move: Int) -> Game {
+  require 0 <= move <= @game.moves.size
+  claim result.moves == @game.moves[..move]
+
+  Game(@game.moves[..move])
+}
+
+// For each move, whether it pulled a unit out.
+pub fn Finished.pulls(self) -> List<Bool> {
+  List.filled_by(@game.moves.size, turn => @up_to(turn).now.ruling(@game.moves[turn]) == :pull)
+}

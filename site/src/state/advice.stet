@@ -5,21 +5,21 @@ import ../search/opponent
 import ../search/search { Evaluation }
 import ./attention
 import ./computer
-import ./session
+import ./shown
 
 pub data Hint { asked_at: Position, found: Evaluation, moves: List<Unit> }
 
 var latest: Hint? = none
 
 // A hint is only shown beside the position that it's about.
-pub live hint: Hint? = if @latest?.asked_at == session.now { @latest } else { none }
-pub live can_ask = not session.is_computers_turn and not session.now.is_complete()
+pub live hint: Hint? = if @latest?.asked_at == shown.now { @latest } else { none }
+pub live can_ask = not shown.is_computers_turn and not shown.now.is_complete()
 
 pub action ask() {
   restart if running
 
   if not @can_ask { return }
-  asked_at = session.now
+  asked_at = shown.now
   attention.mark_stale()
   found = await computer.think(asked_at, opponent.best_effort)
   @latest = Hint { asked_at, moves: found.good_moves(asked_at), found }

@@ -4,18 +4,18 @@ import ../shape/flat
 import ../shape/solid { Arrow }
 import ../shape/space { Spot }
 import ./camera
-import ./session
+import ./shown
 
 pub type Pointer = away | over_ball(Spot) | over_map(Spot)
 
 var pointer = Pointer.away
-var selected: Unit? = none
+pub var selected: Unit? = none
 
 // Whether the selection was made after the latest move, change of screen and request for a hint.
 var is_fresh = false
 
 task follow_moves {
-  restart on session.current
+  restart on shown.game
 
   mark_stale()
 }
@@ -35,11 +35,14 @@ pub fn hover(place: Pointer) { @pointer = place }
 
 fn select(unit: Unit) { (@selected, @is_fresh) = (unit, true) }
 
+// Goes to a unit that the person didn't choose just now.
+pub fn follow(unit: Unit?) { (@selected, @is_fresh) = (unit, false) }
+
 pub fn mark_stale() { @is_fresh = false }
 
 // A finger can't hover, so its first tap of a turn only inspects a unit.
 pub fn tap(unit: Unit, is_finger: Bool) {
-  if not is_finger or (@is_fresh and @selected == unit) { session.play(unit) }
+  if not is_finger or (@is_fresh and @selected == unit) { shown.play(unit) }
   select(unit)
 }
 
@@ -59,4 +62,4 @@ pub fn step(arrow: Arrow) {
   bring_round(solid.unit_beside(camera.pose, from, arrow))
 }
 
-pub fn play_inspected() { session.play(@inspected else return) }
+pub fn play_inspected() { shown.play(@inspected else return) }

@@ -20,9 +20,9 @@ pub fn roll(by: Spot) {
   @pose = @pose.rolled(by)
 }
 
-pub fn reset() {
+pub fn reset(to: Pose = opening_pose) {
   glide.stop()
-  (@pose, @is_held) = (opening_pose, false)
+  (@pose, @is_held) = (to, false)
 }
 
 pub fn face(place: Vector) { glide(@pose.roll_to(place)) }

@@ -1,5 +1,6 @@
-// The keyboard's shortcuts during a game.
+// The keyboard's shortcuts during a game or a replay.
 import widgets/shortcuts { Command }
+import ./shown
 
 pub type Action = turn_over | undo | hint | rules
 
@@ -9,3 +10,5 @@ pub const all: List<Command<Action>> = [
   Command { id: Action.hint, label: "Hint", keys: "h" },
   Command { id: Action.rules, label: "Rules", keys: "?" },
 ]
+
+pub live available = all.filter(command => not (shown.is_replay and command.id == :undo))

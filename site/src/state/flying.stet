@@ -1,23 +1,23 @@
 // Plays each new move out over half a second.
 import ../paint/scene { Flight }
 import ./camera
-import ./session
+import ./shown
 
 pub var flight: Flight? = none
 
-var last_seen = session.current
+var last_seen = shown.game
 
 const flight_ms = 500.0
 
 task follow_moves {
-  restart on session.current
+  restart on shown.game
 
-  before = replace(edit @last_seen, session.current)
+  before = replace(edit @last_seen, shown.game)
   @flight = none
-  unit = session.current.moves.last() else return
+  unit = shown.game.moves.last() else return
 
   // Undo and a reload have nothing to play out.
-  if session.current.moves != before.moves + [unit] or camera.prefers_stillness() { return }
+  if shown.game.moves != before.moves + [unit] or camera.prefers_stillness() { return }
   @flight = Flight { unit, before: before.now, progress: 0.0 }
   start = await Window.next_frame()
   loop {

@@ -4,23 +4,24 @@ import ../record/setup { Setup }
 import ../rules/ball { Unit }
 import ../rules/game { Game }
 import ../rules/position { Player, Position }
-import ./session
+import ./shown
 
-// Against the computer the players are "You" and its name. Two friends go by their papers.
+// Against the computer the players are "You" and its name. Otherwise, and in any replay,
+// they go by their papers.
 pub fn who(player: Player) -> Text {
-  if session.setup.opponent == :friend { return session.name_of(player) }
-  if player == session.setup.seat { "You" } else { session.setup.opponent.title }
+  if shown.is_replay or shown.setup.opponent == :friend { return shown.name_of(player) }
+  if player == shown.setup.seat { "You" } else { shown.setup.opponent.title }
 }
 
 pub fn headline() -> Text {
-  now = session.now
-  match session.current.outcome() {
-    none if session.is_computers_turn => "{who(now.mover)} is thinking…"
-    none if session.is_solo(now.mover) => "Your turn"
+  now = shown.now
+  match shown.game.outcome() {
+    none if shown.is_computers_turn => "{who(now.mover)} is thinking…"
+    none if shown.is_solo(now.mover) => "Your turn"
     none => "{who(now.mover)} to play"
     some(:drawn) => "A draw, six all"
     some(:won(player)) => {
-      verb = if session.is_solo(player) { "win" } else { "wins" }
+      verb = if shown.is_solo(player) { "win" } else { "wins" }
       "{who(player)} {verb}, {tally(now, player)}"
     }
   }
@@ -42,7 +43,8 @@ pub fn cast_of(chosen: Setup) -> Text {
 }
 
 pub fn last_move() -> Text {
-  moves = session.current.moves
+  moves = shown.game.moves
+  if shown.is_replay and moves.is_empty() { return "The ball is empty. Drag it to turn it." }
   move =
     moves.last() else return "Drag the ball to turn it, and choose any diamond to insert a unit."
   before = Game(moves[..moves.size - 1]).now

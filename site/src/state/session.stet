@@ -15,7 +15,6 @@ live saved = storage.slot("game", Saved {})
 
 pub live has_started = @saved.value.setup is not none
 pub live setup = @saved.value.setup else Setup {}
-pub live papers = @setup.papers
 pub live current = Game(@saved.value.moves)
 pub live now = @current.now
 pub live is_computers_turn = is_solo(@now.mover.rival()) and not @now.is_complete()
@@ -31,8 +30,6 @@ task shelve_what_is_found {
 
 // Whether this player is a person who's facing the computer.
 pub fn is_solo(player: Player) -> Bool { @setup.opponent != :friend and player == @setup.seat }
-
-pub fn name_of(player: Player) -> Str { @papers.of_player(player).title }
 
 pub fn start(chosen: Setup) { @saved.set(Saved { setup: chosen }) }
 

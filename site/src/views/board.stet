@@ -7,18 +7,18 @@ import ../shape/space { Spot }
 import ../state/attention
 import ../state/camera
 import ../state/flying
-import ../state/session
+import ../state/shown
 import ./picture { Picture }
 
-live can_play = attention.inspected is some(unit) and session.can_play(unit)
+live can_play = attention.inspected is some(unit) and shown.can_play(unit)
 live is_clickable = @can_play and attention.hovered is not none
 
-live shown = Scene {
-  position: session.now,
-  papers: session.papers,
+live marked = Scene {
+  position: shown.now,
+  papers: shown.papers,
   outlined: if attention.inspected is some(unit) { [unit] } else { [] },
   preview: if @can_play { attention.inspected } else { none },
-  last_move: session.current.moves.last(),
+  last_move: shown.game.moves.last(),
 }
 
 // The second half of a double click isn't a move: the first may have closed whatever lay over the
@@ -81,11 +81,11 @@ pub view Ball() {
   <Picture
     id="ball"
     class="floating"
-    scene={Scene { ..@shown, pose: camera.pose, flight: flying.flight }}
+    scene={Scene { ..@marked, pose: camera.pose, flight: flying.flight }}
     pixels={1400}
     class.clickable={@is_clickable}
     tabindex="0"
-    aria-label="The ball. The arrow keys go from unit to unit, and Enter plays."
+    aria-label="The ball. The arrow keys go from unit to unit{if shown.is_replay { "" } else { ", and Enter plays" }}."
     on.keydown={press_key(event)}
     on.pointerleave={attention.hover(:away)}
     on.pointerdown={press(event)}
@@ -117,7 +117,7 @@ pub view FlatMap() {
 
   <Picture
     id="map"
-    scene={@shown}
+    scene={@marked}
     form={:flat}
     pixels={760}
     aria-label="A flat map of all thirty units"

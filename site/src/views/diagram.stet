@@ -7,12 +7,12 @@ import ../rules/position { Player }
 import ../shape/solid
 import ../shape/space { Pose, Vector }
 import ../state/news
-import ../state/session
+import ../state/shown
 import ./folding { Folding }
 import ./picture { Picture }
 
 pub view Diagram(on.back) {
-  live chart = Scene { position: session.now, papers: session.papers, numbered: ball.units }
+  live chart = Scene { position: shown.now, papers: shown.papers, numbered: ball.units }
 
   <main class="diagram">
     <header>
@@ -24,8 +24,8 @@ pub view Diagram(on.back) {
         </p>
         <ul class="supplies">
           for player in Player.all {
-            count = session.now.units_of(player)
-            <li class="{player.name}">"{count} {session.name_of(player)} squares"</li>
+            count = shown.now.units_of(player)
+            <li class="{player.name}">"{count} {shown.name_of(player)} squares"</li>
           }
         </ul>
         <div class="row">
@@ -60,8 +60,8 @@ fn scene_of(stage: Stage) -> Scene {
   var center = Vector {}
   for unit in stage.units() { center += solid.middle(unit) }
   Scene {
-    position: assembly.built_by(stage, session.now),
-    papers: session.papers,
+    position: assembly.built_by(stage, shown.now),
+    papers: shown.papers,
     pose: Pose {}.facing(center),
     numbered: stage.units(),
   }
@@ -88,10 +88,10 @@ view Instructions(stage: Stage) {
     />
     <ol>
       for unit in stage.units() {
-        owner = session.now.slots[unit].owner() else continue
+        owner = shown.now.slots[unit].owner() else continue
         <li class="{owner.name}">
           <span class="tag">"{assembly.number_of(unit)}"</span>
-          <span><b>" {session.name_of(owner)}. "</b>{tucks_of(unit)}</span>
+          <span><b>" {shown.name_of(owner)}. "</b>{tucks_of(unit)}</span>
         </li>
       }
     </ol>

@@ -26,7 +26,21 @@ ol { margin: 0; padding: 0; outline: none; list-style: none }
   box-shadow: 0 0 0 1px var(--rule);
 }
 
-.open { display: flex; flex: 1; align-items: center; gap: 1rem; min-width: 0; padding: 0.25rem 0.75rem }
+.entry:has(.open:hover) { box-shadow: 0 0 0 1px var(--soft-ink) }
+
+.open {
+  display: flex;
+  flex: 1;
+  align-items: center;
+  justify-content: start;
+  gap: 1rem;
+  min-width: 0;
+  padding: 0.25rem 0.75rem;
+  border: 0;
+  border-radius: 0.5rem;
+  background: none;
+}
+
 .floating { flex: none; width: 6rem }
 .about { display: grid; gap: 0.1rem }
 b { font: 700 1.25rem var(--font-heading) }

@@ -8,7 +8,7 @@ import ../state/news
 import ../state/shelf
 import ./picture { Picture }
 
-pub view Shelf() {
+pub view Shelf(on.open: Finished) {
   <main class="shelf">
     <header>
       <h2>"Your shelf"</h2>
@@ -23,16 +23,16 @@ pub view Shelf() {
     }
     <ol tabindex="-1" aria-label="Finished balls">
       for row in shelf.rows row_height 116 {
-        <Entry played={row.played}/>
+        <Entry played={row.played} on.open={on.open(row.played)}/>
       }
     </ol>
     <dialog.ConfirmDialog/>
   </main>
 }
 
-view Entry(played: Finished) {
+view Entry(played: Finished, on.open) {
   <li class="entry">
-    <div class="open">
+    <button class="open plain" on.click={on.open()}>
       <Picture
         class="floating"
         scene={Scene {
@@ -45,10 +45,10 @@ view Entry(played: Finished) {
       />
       <span class="about">
         <b>{news.result_of(played)}</b>
-        <span class="length">"{played.game.moves.size} moves"</span>
-        <span class="cast">{news.cast_of(played.setup)}</span>
+        <span class="length">" {played.game.moves.size} moves"</span>
+        <span class="cast">" {news.cast_of(played.setup)}"</span>
       </span>
-    </div>
+    </button>
     <button class="remove" on.click={await shelf.ask_to_remove(played)}>
       <Icon name={icons.trash_2}/>"Remove"
     </button>

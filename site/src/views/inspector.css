@@ -1,4 +1,5 @@
-.inspector { grid-template-rows: auto 1fr; min-height: 12.75rem }
+.inspector { grid-template-rows: auto 1fr; min-height: 9.75rem }
+.offering { min-height: 12.75rem }
 
 select { width: 100%; font-weight: 600 }
 

@@ -2,23 +2,23 @@
 import ../rules/ball { Point, Unit }
 import ../rules/position { Player }
 import ../state/attention
-import ../state/session
+import ../state/shown
 
 fn state_of(unit: Unit) -> Text {
-  match session.now.slots[unit] {
+  match shown.now.slots[unit] {
     :open => "empty"
     :barred => "just pulled"
-    :loose(owner) => "{session.name_of(owner)}, loose"
-    :locked(owner) => "{session.name_of(owner)}, locked"
+    :loose(owner) => "{shown.name_of(owner)}, loose"
+    :locked(owner) => "{shown.name_of(owner)}, locked"
   }
 }
 
 fn prospects_of(unit: Unit) -> Text {
   (one, other) = ball.holders[unit]
-  missing = [one, other].filter(holder => not session.now.slots[holder].is_filled())
+  missing = [one, other].filter(holder => not shown.now.slots[holder].is_filled())
   wanted = missing.map(ball.unit_name).join(" and ")
     + if missing.size == 1 { " is" } else { " are" }
-  match session.now.slots[unit] {
+  match shown.now.slots[unit] {
     :open if missing.is_empty() => "Both flaps are waiting, so a unit here locks at once."
     :open => "A unit here would lock once {wanted} in."
     :barred => "Nothing can go back in here until next turn."
@@ -28,8 +28,8 @@ fn prospects_of(unit: Unit) -> Text {
 }
 
 fn offer_for(unit: Unit) -> Text {
-  if session.is_computers_turn { return "Wait for your turn" }
-  match session.now.ruling(unit) {
+  if shown.is_computers_turn { return "Wait for your turn" }
+  match shown.now.ruling(unit) {
     :insert => "Insert {ball.unit_name(unit)}"
     :pull => "Pull out {ball.unit_name(unit)}"
     :is_locked => "Locked for good"
@@ -42,7 +42,7 @@ fn offer_for(unit: Unit) -> Text {
 pub view Inspector() {
   live chosen_name = attention.inspected.map(ball.unit_name) else ""
 
-  <div class="inspector slip">
+  <div class="inspector slip" class.offering={not shown.is_replay}>
     <select
       aria-label="Unit to inspect"
       value={@chosen_name}
@@ -59,13 +59,15 @@ pub view Inspector() {
         <Tally point={ball.ends[unit].0}/>
         <Tally point={ball.ends[unit].1}/>
       </div>
-      <button
-        class="primary"
-        disabled={not session.can_play(unit)}
-        on.click={attention.play_inspected()}
-      >
-        {offer_for(unit)}
-      </button>
+      if not shown.is_replay {
+        <button
+          class="primary"
+          disabled={not shown.can_play(unit)}
+          on.click={attention.play_inspected()}
+        >
+          {offer_for(unit)}
+        </button>
+      }
     } else {
       <p class="prospects">
         "Striped units are loose, and plain ones are locked. The small triangles are flaps. A unit locks when two lie on it."
@@ -75,8 +77,8 @@ pub view Inspector() {
 }
 
 view Tally(point: Point) {
-  live shares = Player.all.map(player => session.now.share(point, player))
-  live summary = "{ball.point_name(point)}: {@shares[0]} {session.name_of(:first)}, {@shares[1]} {session.name_of(:second)}"
+  live shares = Player.all.map(player => shown.now.share(point, player))
+  live summary = "{ball.point_name(point)}: {@shares[0]} {shown.name_of(:first)}, {@shares[1]} {shown.name_of(:second)}"
 
   <span class="tally" role="img" aria-label={@summary}>
     <b>{ball.point_name(point)}</b>

@@ -5,10 +5,10 @@ import ../search/estimate { point_worth }
 import ../search/search { Evaluation }
 import ../state/advice { Hint }
 import ../state/news
-import ../state/session
+import ../state/shown
 
 fn choices() -> Text {
-  (moves, distinct) = (session.now.moves().size, search.distinct_replies(session.now).size)
+  (moves, distinct) = (shown.now.moves().size, search.distinct_replies(shown.now).size)
   if moves == 1 { return "There’s just one move." }
   if distinct == moves {
     return "There are {moves} moves, and no two are turned copies."
@@ -66,9 +66,7 @@ view Findings(hint: Hint) {
   mover = hint.asked_at.mover
 
   <p class="suggestion">{suggestion(hint.asked_at, hint.moves)}</p>
-  <p class="verdict">
-    {verdict(hint.found, session.name_of(mover), session.name_of(mover.rival()))}
-  </p>
+  <p class="verdict">{verdict(hint.found, shown.name_of(mover), shown.name_of(mover.rival()))}</p>
   <dl>
     <dt>"Moves ahead"</dt><dd>"{hint.found.depth}"</dd>
     <dt>"Positions weighed"</dt><dd>{hint.found.positions_seen.with_commas()}</dd>

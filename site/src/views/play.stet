@@ -35,13 +35,7 @@ pub view Play(on.fold) {
         </button>
       </div>
     </div>
-    <section class="survey" aria-label="Both sides">
-      <figure>
-        <board.FlatMap/>
-        <figcaption>"The whole ball, pressed flat. Point L is the rim."</figcaption>
-      </figure>
-      <Inspector/>
-    </section>
+    <Survey/>
     if session.now.is_complete() {
       <section class="advice slip">
         <h3>"The ball is finished"</h3>
@@ -52,4 +46,14 @@ pub view Play(on.fold) {
       <Lookahead/>
     }
   </main>
+}
+
+pub view Survey() {
+  <section class="survey" aria-label="Both sides">
+    <figure>
+      <board.FlatMap/>
+      <figcaption>"The whole ball, pressed flat. Point L is the rim."</figcaption>
+    </figure>
+    <Inspector/>
+  </section>
 }

@@ -7,7 +7,7 @@ import ../rules/game { Game }
 import ../rules/position { pulls_each }
 import ../state/camera
 import ../state/commands
-import ../state/session
+import ../state/shown
 import ./picture { Picture }
 
 pub view Rulebook(on.close) {
@@ -41,7 +41,7 @@ pub view Rulebook(on.close) {
       "Click a unit on the ball or the map to play it. With a finger, tap once to inspect and again "
       "to play. With a keyboard, Tab to the ball, and use the arrows and Enter."
     </p>
-    <shortcuts.Sheet class="keys" commands={commands.all}/>
+    <shortcuts.Sheet class="keys" commands={commands.available}/>
   </Dialog>
 }
 
@@ -49,7 +49,7 @@ pub view Rulebook(on.close) {
 view Rule(title: Str, moves: Str, children: view()) {
   live example = Scene {
     position: Game(ball.units_named(moves)).now,
-    papers: session.papers,
+    papers: shown.papers,
     pose: camera.opening_pose,
     outlined: ball.units_named("AB"),
     last_move: ball.unit_named("AB"),

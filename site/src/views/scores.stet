@@ -3,7 +3,7 @@ import icons { Icon }
 import ../rules/ball
 import ../rules/position { Player }
 import ../state/news
-import ../state/session
+import ../state/shown
 
 pub view Scores() {
   <section class="scores" aria-label="Score">
@@ -16,13 +16,19 @@ pub view Scores() {
 }
 
 view Side(player: Player) {
-  live now = session.now
+  live now = shown.now
   live pulls = @now.pulls_left(player)
 
   <div class="player {player.name}" class.to-move={@now.mover == player and not @now.is_complete()}>
     <h3>
       {news.who(player)}
-      if session.setup.opponent != :friend { <small>" {session.name_of(player)}"</small> }
+      if shown.setup.opponent != :friend {
+        if not shown.is_replay {
+          <small>" {shown.name_of(player)}"</small>
+        } else if player != shown.setup.seat {
+          <small>" {shown.setup.opponent.title}"</small>
+        }
+      }
     </h3>
     <p class="total">"{@now.score(player)}"</p>
     <p class="pulls">

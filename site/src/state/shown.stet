@@ -1,0 +1,32 @@
+// The game that's on the screen: a replay while one is open, and otherwise the person's own.
+import ../record/finished { Finished }
+import ../rules/ball { Unit }
+import ../rules/position { Player }
+import ./session
+
+// `move` is how many of the game's moves have been made.
+pub data Replay { played: Finished, move: Int } where 0 <= move <= played.game.moves.size
+
+pub var replay: Replay? = none
+
+pub live is_replay = @replay is not none
+pub live setup = @replay?.played.setup else session.setup
+pub live papers = @setup.papers
+pub live game = if @replay is some(open) { open.played.up_to(open.move) } else { session.current }
+pub live now = @game.now
+pub live is_computers_turn = not @is_replay and session.is_computers_turn
+
+pub fn open(played: Finished, move: Int) { @replay = Replay { played, move } }
+
+pub fn close() { @replay = none }
+
+// Whether this player is the one that the page calls "You".
+pub fn is_solo(player: Player) -> Bool { not @is_replay and session.is_solo(player) }
+
+pub fn name_of(player: Player) -> Str { @papers.of_player(player).title }
+
+pub fn can_play(unit: Unit) -> Bool { not @is_replay and session.can_play(unit) }
+
+pub fn play(unit: Unit) {
+  if not @is_replay { session.play(unit) }
+}

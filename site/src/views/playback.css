@@ -1,0 +1,51 @@
+.replay {
+  display: grid;
+  grid-template: "scores stage survey" auto / 16rem minmax(0, 1fr) clamp(17rem, 27vw, 25rem);
+  gap: 0.75rem 1rem;
+  align-items: start;
+}
+
+.column { display: flex; flex-direction: column; gap: 0.75rem }
+.middle { gap: 0.5rem }
+.held { align-self: center; width: min(100%, max(100dvh - 20rem, 18rem)) }
+.tools { margin: 0 }
+
+.stepper { display: flex; align-items: center; justify-content: center; gap: 0.4rem }
+.stepper button { gap: 0.2rem; padding-inline: 0.6rem; touch-action: manipulation }
+
+.count {
+  min-width: 7.5rem;
+  font: 700 1.1rem var(--font-heading);
+  font-variant-numeric: lining-nums tabular-nums;
+  text-align: center;
+  white-space: nowrap;
+}
+
+.moves {
+  display: grid;
+  grid-template-columns: repeat(auto-fill, minmax(2.5rem, 1fr));
+  gap: 0.25rem;
+  margin: 0.25rem 0 0;
+  padding: 0;
+  list-style: none;
+}
+
+.moves li { margin: 0 }
+
+.moves button {
+  display: flex;
+  flex-direction: column;
+  gap: 0;
+  width: 100%;
+  height: 2.6rem;
+  padding: 0;
+  border-bottom: 3px solid var(--paper);
+  border-radius: 0.3rem;
+  line-height: 1.15;
+}
+
+.moves small { color: var(--soft-ink); font-size: 0.68rem }
+.moves .pull { border-color: var(--paper); background: color-mix(in srgb, var(--paper) 18%, var(--sheet)) }
+.moves .pull small { color: inherit; font-size: 0.64rem }
+.moves [aria-current] { background-color: var(--foreground); color: var(--sheet) }
+.moves [aria-current] small { color: inherit }

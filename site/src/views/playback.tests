@@ -1,0 +1,151 @@
+import test_tabs { BrowserTab, css, open_tab, wait }
+import ../driver {
+  go_to_move, headline, move_count, on_ball, on_map, painted, replay, report, resume_game, the_ball,
+  the_map,
+}
+import ../rules/examples { seven_to_five, six_all }
+import ../shape/space { Spot }
+
+with test_tabs
+
+fn in_front(tab: BrowserTab) -> Text {
+  driver.point_to(tab, the_ball, Spot {})
+  name = tab.value("Unit to inspect")
+  tab.hover(css("h1"))
+  name
+}
+
+test "a replay opens at its last move, and nothing in it plays or undoes" {
+  set_time_limit(120s)
+  tab = resume_game("AB KL")
+  saved = tab.stored(:local, "game")
+  replay(tab, six_all)
+  expect (move_count(tab), headline(tab)) == ("Move 38 of 38", "A draw, six all")
+  go_to_move(tab, 15)
+  expect (headline(tab), report(tab)) == ("Indigo to play", "Coral pulled out BF.")
+  expect tab.texts(css(".total, .pulls")) == ["1", "2 pulls left", "0", "3 pulls left"]
+  expect tab.value("Unit to inspect") == "BF" and tab.texts(css("option")).has("BF: just pulled")
+
+  // AB would be a pull in the person's own game, and CD an insert.
+  for name in ["CD", "AB"] {
+    driver.play(tab, name)
+    driver.click_at(tab, the_ball, Spot {})
+    (x, y) = driver.pixel(tab, the_ball, Spot {})
+    for _ in 0..2 {
+      tab.finger_down(the_ball, x, y)
+      tab.finger_up()
+    }
+
+    tab.press_in(the_ball, "enter")
+    tab.press("u")
+    expect tab.value("Unit to inspect") == name
+  }
+
+  expect move_count(tab) == "Move 15 of 38" and tab.texts(css("option")).has("AB: empty")
+  expect tab.count(css(".inspector button, .clickable")) == 0 and not tab.is_visible("Undo")
+  expect tab.stored(:local, "game") == saved
+  tab.click("Back to your game")
+  expect (headline(tab), report(tab)) == ("Coral to play", "Indigo inserted KL.")
+}
+
+test "the four buttons and the list go to any position, and the list marks the pulls" {
+  set_time_limit(120s)
+  tab = resume_game("")
+  replay(tab, six_all)
+  expect tab.texts(css(".moves b")).join(" ") == six_all
+  expect tab.texts(css(".moves .pull")) == ["15 pull BF", "21 pull AF", "25 pull AE", "32 pull GK"]
+  expect tab.is_disabled("Next") and tab.is_disabled("Last")
+  for (button, move) in [("Previous", 37), ("First", 0), ("Next", 1), ("Next", 2), ("Last", 38)] {
+    tab.click(button)
+    expect move_count(tab) == "Move {move} of 38"
+    expect tab.is_disabled("Previous") == (move == 0) and tab.is_disabled("First") == (move == 0)
+  }
+
+  tab.focus(css("#move-38"))
+  for (key, move) in [
+    ("right", 38), ("left", 37), ("up", 36), ("home", 0), ("down", 1), ("end", 38),
+  ] {
+    tab.press(key)
+    expect move_count(tab) == "Move {move} of 38" and tab.is_focused(css("#move-{max(move, 1)}"))
+  }
+
+  tab.click("First")
+  expect report(tab) == "The ball is empty. Drag it to turn it."
+  expect (painted(tab, :coral), painted(tab, :indigo)) == ("", "")
+}
+
+test "a position reads and is painted as it is in play" {
+  set_time_limit(180s)
+  (tab, playing) = (resume_game("AB KL"), resume_game("", browser: "other"))
+  replay(tab, six_all)
+  for move in [1, 21, 26, 38] {
+    go_to_move(tab, move)
+    playing.store(:local, "game", driver.saved_game(six_all[..move * 3 - 1]))
+    words = css(".news, .player, .point.sealed, option")
+    expect tab.texts(words) == playing.texts(words)
+    if move == 26 { expect painted(tab, :indigo) == painted(playing, :indigo) }
+  }
+}
+
+test "the ball turns to a move on its far side, however quickly the moves are gone through" {
+  set_time_limit(120s)
+  tab = resume_game("")
+  replay(tab, seven_to_five)
+  wait(1s)
+  expect in_front(tab) == "KL"
+
+  // The ball sets off for AB, and is sent back before KL has left the front.
+  go_to_move(tab, 1)
+  tab.click("Last")
+  wait(1s)
+  expect in_front(tab) == "KL"
+  go_to_move(tab, 3)
+  wait(1s)
+  expect in_front(tab) == "AC" and driver.look_at(tab, the_ball, Spot {}) == :coral
+}
+
+test "a replay names the players by their papers, and the computer waits in both games" {
+  set_time_limit(120s)
+  tab = resume_game("AB", against: "boat")
+  saved = tab.stored(:local, "game")
+  replay(tab, seven_to_five, setup: "amber-crane-second")
+  expect headline(tab) == "Amber wins, 7 to 5" and tab.is_visible("Crane played Amber")
+  expect tab.texts(css(".player h3")) == ["Amber Crane", "Teal"]
+  go_to_move(tab, 4)
+  wait(5s)
+  expect (move_count(tab), headline(tab), report(tab))
+    == ("Move 4 of 30", "Amber to play", "Teal inserted AF.")
+  expect tab.stored(:local, "game") == saved
+  tab.click("Back to your game")
+  expect headline(tab) == "Boat is thinking…"
+  wait(2s)
+  expect headline(tab) == "Your turn"
+}
+
+test "the person's own ball comes back turned as they left it, with the unit they were inspecting" {
+  tab = resume_game("AB KL")
+  tab.type("Unit to inspect", "GH: empty")
+  wait(1s)
+  replay(tab, six_all)
+  go_to_move(tab, 10)
+  tab.click("Back to your game")
+  wait(1s)
+  expect tab.value("Unit to inspect") == "GH" and in_front(tab) == "GH"
+}
+
+test "a replay stays where it is while another tab finishes a game" {
+  set_time_limit(180s)
+  tab = open_tab("/")
+  replay(tab, six_all)
+  go_to_move(tab, 15)
+  other = driver.open_game()
+  other.store(:local, "game", driver.saved_game(seven_to_five[..29 * 3]))
+  driver.play(other, "KL")
+  expect (move_count(tab), report(tab)) == ("Move 15 of 38", "Coral pulled out BF.")
+  other.click("Shelf")
+  tab.click("Shelf")
+  tab.click(test_tabs.in_row("A draw, six all", "Remove"))
+  tab.click("Remove it")
+  expect driver.entries(tab) == ["Coral wins, 7 to 5", "30 moves"]
+  expect driver.entries(other) == driver.entries(tab)
+}
