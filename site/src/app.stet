@@ -33,7 +33,7 @@ claim never uses Storage.set except [
 // A ball leaves the shelf only after a yes.
 claim never uses shelf.remove except [shelf.ask_to_remove]
 
-type Screen = welcome | play | diagram | shelf | replay
+type Screen = welcome | play | diagram | shelf | replay | replay_diagram
 
 var listener = shortcuts.Listener()
 var shows_rules = false
@@ -53,7 +53,7 @@ task follow_screens {
 }
 
 fn show(next: Screen) {
-  if next != :replay { replaying.close() }
+  if next is not (:replay | :replay_diagram) { replaying.close() }
   @chosen_screen = next
   Window.scroll("html", 0, 0)
 }
@@ -103,9 +103,10 @@ view Page() {
       />
       :play => <Play on.fold={show(:diagram)}/>
       :diagram => <Diagram on.back={show(:play)}/>
+      :replay_diagram => <Diagram on.back={show(:replay)}/>
       :shelf => <Shelf on.open={open_replay(value)}/>
       :replay => if shown.replay is some(replay) {
-        <Playback played={replay.played} move={replay.move}/>
+        <Playback played={replay.played} move={replay.move} on.fold={show(:replay_diagram)}/>
       }
     }
     if @shows_rules { <Rulebook on.close={@shows_rules = false}/> }
@@ -113,7 +114,7 @@ view Page() {
 }
 
 view Masthead() {
-  live is_away = @screen is :shelf | :replay and session.has_started
+  live is_away = @screen is :shelf | :replay | :replay_diagram and session.has_started
 
   <header class="masthead" class.away={@is_away}>
     <h1>"Thirty Folds Make a Ball"</h1>

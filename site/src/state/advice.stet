@@ -15,6 +15,12 @@ var latest: Hint? = none
 pub live hint: Hint? = if @latest?.asked_at == shown.now { @latest } else { none }
 pub live can_ask = not shown.is_computers_turn and not shown.now.is_complete()
 
+// Puts another game's hint in place of this one's, which it gives back.
+pub fn exchange(other: Hint?) -> Hint? {
+  ask.stop()
+  replace(edit @latest, other)
+}
+
 pub action ask() {
   restart if running
 

@@ -3,18 +3,20 @@ import ../record/finished { Finished }
 import ../rules/ball { Unit }
 import ../shape/solid
 import ../shape/space { Pose }
+import ./advice { Hint }
 import ./attention
 import ./camera
 import ./shown
 
 // How the person was looking at their own game.
-data Bookmark { pose: Pose, selected: Unit? }
+data Bookmark { pose: Pose, selected: Unit?, hint: Hint? }
 
 var bookmark: Bookmark? = none
 
 pub fn open(played: Finished) {
+  hint = advice.exchange(none)
   if @bookmark is none {
-    @bookmark = Bookmark { pose: camera.pose, selected: attention.selected }
+    @bookmark = Bookmark { pose: camera.pose, selected: attention.selected, hint }
   }
 
   camera.reset()
@@ -35,6 +37,7 @@ pub fn go_to(played: Finished, move: Int) {
 pub fn close() {
   left = @bookmark.take() else return
   shown.close()
+  _ = advice.exchange(left.hint)
   camera.reset(to: left.pose)
   attention.clear()
   attention.follow(left.selected)

@@ -14,6 +14,10 @@ pub live setup = @replay?.played.setup else session.setup
 pub live papers = @setup.papers
 pub live game = if @replay is some(open) { open.played.up_to(open.move) } else { session.current }
 pub live now = @game.now
+
+// The last position, whichever move of a replay is showing.
+pub live end = @replay?.played.game.now else session.now
+
 pub live is_computers_turn = not @is_replay and session.is_computers_turn
 
 pub fn open(played: Finished, move: Int) { @replay = Replay { played, move } }

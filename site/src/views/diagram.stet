@@ -12,19 +12,24 @@ import ./folding { Folding }
 import ./picture { Picture }
 
 pub view Diagram(on.back) {
-  live chart = Scene { position: shown.now, papers: shown.papers, numbered: ball.units }
+  live chart = Scene { position: shown.end, papers: shown.papers, numbered: ball.units }
+  live result = if shown.replay is some(replay) {
+    news.result_of(replay.played)
+  } else {
+    news.headline()
+  }
 
   <main class="diagram">
     <header>
       <div class="stack">
         <h2>"Fold this ball"</h2>
         <p>
-          "{news.headline()}. Here’s that very ball as a 30-unit Sonobe model, which needs no glue. "
+          "{@result}. Here’s that very ball as a 30-unit Sonobe model, which needs no glue. "
           "Squares of 7.5 cm, or 3 inches, are a good size."
         </p>
         <ul class="supplies">
           for player in Player.all {
-            count = shown.now.units_of(player)
+            count = shown.end.units_of(player)
             <li class="{player.name}">"{count} {shown.name_of(player)} squares"</li>
           }
         </ul>
@@ -60,7 +65,7 @@ fn scene_of(stage: Stage) -> Scene {
   var center = Vector {}
   for unit in stage.units() { center += solid.middle(unit) }
   Scene {
-    position: assembly.built_by(stage, shown.now),
+    position: assembly.built_by(stage, shown.end),
     papers: shown.papers,
     pose: Pose {}.facing(center),
     numbered: stage.units(),
@@ -88,7 +93,7 @@ view Instructions(stage: Stage) {
     />
     <ol>
       for unit in stage.units() {
-        owner = shown.now.slots[unit].owner() else continue
+        owner = shown.end.slots[unit].owner() else continue
         <li class="{owner.name}">
           <span class="tag">"{assembly.number_of(unit)}"</span>
           <span><b>" {shown.name_of(owner)}. "</b>{tucks_of(unit)}</span>

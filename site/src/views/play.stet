@@ -4,6 +4,7 @@ import ../state/advice
 import ../state/camera
 import ../state/computer
 import ../state/session
+import ../state/shown
 import ./board
 import ./inspector { Inspector }
 import ./lookahead { Lookahead }
@@ -21,19 +22,7 @@ pub view Play(on.fold) {
     <Scores/>
     <div class="stage">
       <board.Ball/>
-      <div class="tools">
-        <button on.click={camera.turn_over()}><Icon name={icons.rotate_3d}/>"Turn over"</button>
-        <button disabled={not session.can_undo} on.click={session.undo()}>
-          <Icon name={icons.undo_2}/>"Undo"
-        </button>
-        <button
-          disabled={not advice.can_ask}
-          aria-busy={advice.ask.running}
-          on.click={advice.ask()}
-        >
-          <Icon name={icons.lightbulb}/>"Hint"
-        </button>
-      </div>
+      <Tools/>
     </div>
     <Survey/>
     if session.now.is_complete() {
@@ -46,6 +35,20 @@ pub view Play(on.fold) {
       <Lookahead/>
     }
   </main>
+}
+
+pub view Tools() {
+  <div class="tools">
+    <button on.click={camera.turn_over()}><Icon name={icons.rotate_3d}/>"Turn over"</button>
+    if not shown.is_replay {
+      <button disabled={not session.can_undo} on.click={session.undo()}>
+        <Icon name={icons.undo_2}/>"Undo"
+      </button>
+    }
+    <button disabled={not advice.can_ask} aria-busy={advice.ask.running} on.click={advice.ask()}>
+      <Icon name={icons.lightbulb}/>"Hint"
+    </button>
+  </div>
 }
 
 pub view Survey() {

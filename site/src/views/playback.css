@@ -8,7 +8,7 @@
 .column { display: flex; flex-direction: column; gap: 0.75rem }
 .middle { gap: 0.5rem }
 .held { align-self: center; width: min(100%, max(100dvh - 20rem, 18rem)) }
-.tools { margin: 0 }
+.middle :global(.tools) { margin: 0 }
 
 .stepper { display: flex; align-items: center; justify-content: center; gap: 0.4rem }
 .stepper button { gap: 0.2rem; padding-inline: 0.6rem; touch-action: manipulation }

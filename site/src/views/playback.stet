@@ -3,27 +3,27 @@ import icons { Icon }
 import widgets/list_keys
 import ../record/finished { Finished }
 import ../rules/ball
-import ../state/camera
 import ../state/news
 import ../state/replaying
 import ./board
-import ./play { Survey }
+import ./lookahead { Lookahead }
+import ./play { Survey, Tools }
 import ./scores { Scores }
 
-pub view Playback(played: Finished, move: Int) {
+pub view Playback(played: Finished, move: Int, on.fold) {
   <main class="replay">
     <div class="column">
       <Scores/>
       <section class="keepsake slip" aria-label="This game">
         <h3>{news.cast_of(played.setup)}</h3>
+        <button class="primary" on.click={on.fold()}>"See how to fold it"</button>
       </section>
+      if move < played.game.moves.size { <Lookahead/> }
     </div>
     <div class="column middle">
       <div class="held"><board.Ball/></div>
       <Stepper move={move} last={played.game.moves.size} on.go={replaying.go_to(played, value)}/>
-      <div class="tools">
-        <button on.click={camera.turn_over()}><Icon name={icons.rotate_3d}/>"Turn over"</button>
-      </div>
+      <Tools/>
       <Moves played={played} move={move} on.go={replaying.go_to(played, value)}/>
     </div>
     <Survey/>

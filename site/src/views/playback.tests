@@ -149,3 +149,61 @@ test "a replay stays where it is while another tab finishes a game" {
   expect driver.entries(tab) == ["Coral wins, 7 to 5", "30 moves"]
   expect driver.entries(other) == driver.entries(tab)
 }
+
+fn hint(tab: BrowserTab) -> List<Text> { tab.texts(css(".suggestion, .verdict, dd")) }
+
+test "a hint in a replay is the one from play, and shows only at its own position" {
+  set_time_limit(180s)
+  tab = resume_game("AB KL")
+  replay(tab, six_all)
+  expect tab.is_disabled("Hint")
+  go_to_move(tab, 37)
+  tab.click("Hint")
+  wait(1s)
+  expect hint(tab) == ["Try pulling out BF.", "With best play, Indigo wins 7 to 5.", "5", "17", "0"]
+  tab.click("Previous")
+  expect hint(tab) == []
+  tab.click("First")
+  tab.click("Hint")
+  wait(1s)
+  expect hint(tab)[0] == "Try AB. 29 others are as good."
+    and hint(tab)[2..] == ["7", "400,053", "1,448"]
+  tab.click("Next")
+  tab.click("Hint")
+  tab.click("Next")
+  wait(10s)
+  expect hint(tab) == [] and tab.value("Unit to inspect") == "BF"
+}
+
+test "a hint works on the computer's turn, in the replay's papers, and each game keeps its own" {
+  set_time_limit(120s)
+  tab = resume_game(six_all[..37 * 3])
+  tab.click("Hint")
+  wait(1s)
+  replay(tab, six_all, setup: "rose-dragon-first")
+  go_to_move(tab, 37)
+  expect hint(tab) == []
+  tab.press("h")
+  wait(1s)
+  expect hint(tab)[1] == "With best play, Pine wins 7 to 5."
+  go_to_move(tab, 36)
+  tab.press("h")
+  tab.click("Back to your game")
+  wait(1s)
+  expect hint(tab) == ["Try pulling out BF.", "With best play, Indigo wins 7 to 5.", "5", "17", "0"]
+}
+
+test "the diagram is of the replay's finished ball, in its papers, whichever move is showing" {
+  set_time_limit(120s)
+  tab = resume_game("AB KL")
+  replay(tab, seven_to_five, setup: "amber-crane-second")
+  go_to_move(tab, 4)
+  tab.click("See how to fold it")
+  expect tab.has_text(css(".diagram header p"), "Amber wins, 7 to 5. Here’s")
+  expect tab.texts(css(".supplies li")) == ["15 Amber squares", "15 Teal squares"]
+  expect tab.texts(css(".stages b"))[..5] == ["Amber.", "Amber.", "Amber.", "Teal.", "Teal."]
+  expect tab.count(css(".stages li")) == 30
+  expect tab.attribute(css(".page"), "style") is some(style) and style.contains("#d6850a")
+  tab.click("Back to the ball")
+  expect move_count(tab) == "Move 4 of 30"
+}
