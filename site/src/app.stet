@@ -1,7 +1,9 @@
 // A game for two, played by slotting paper units into a ball.
+import router
 import site
 import widgets/shortcuts
 import ./record/finished { Finished }
+import ./record/link
 import ./record/setup { Setup }
 import ./state/advice
 import ./state/attention
@@ -14,6 +16,7 @@ import ./state/shown
 import ./views/diagram { Diagram }
 import ./views/play { Play }
 import ./views/playback { Playback }
+import ./views/refusal { Refusal }
 import ./views/rulebook { Rulebook }
 import ./views/gallery { Shelf }
 import ./views/welcome { Welcome }
@@ -33,7 +36,7 @@ claim never uses Storage.set except [
 // A ball leaves the shelf only after a yes.
 claim never uses shelf.remove except [shelf.ask_to_remove]
 
-type Screen = welcome | play | diagram | shelf | replay | replay_diagram
+type Screen = welcome | play | diagram | shelf | replay | replay_diagram | refusal
 
 var listener = shortcuts.Listener()
 var shows_rules = false
@@ -52,8 +55,29 @@ task follow_screens {
   attention.mark_stale()
 }
 
+task follow_links {
+  restart on router.fragment()
+
+  if router.fragment().is_empty() {
+    // The browser's Back has left the link.
+    if @screen is :replay | :replay_diagram | :refusal { show(:play) }
+    return
+  }
+
+  @shows_rules = false
+  if link.parse(router.fragment()) is some(played) { open_replay(played) } else { show(:refusal) }
+}
+
 fn show(next: Screen) {
-  if next is not (:replay | :replay_diagram) { replaying.close() }
+  if next is not (:replay | :replay_diagram) {
+    replaying.close()
+
+    // Otherwise a reload would open the link again, and pasting it again would do nothing.
+    if next != :refusal and not router.fragment().is_empty() {
+      router.push(Href.on_this_site(router.url.cut('#').0) else "#")
+    }
+  }
+
   @chosen_screen = next
   Window.scroll("html", 0, 0)
 }
@@ -104,6 +128,7 @@ view Page() {
       :play => <Play on.fold={show(:diagram)}/>
       :diagram => <Diagram on.back={show(:play)}/>
       :replay_diagram => <Diagram on.back={show(:replay)}/>
+      :refusal => <Refusal on.resume={show(:play)} on.start={show(:welcome)}/>
       :shelf => <Shelf on.open={open_replay(value)}/>
       :replay => if shown.replay is some(replay) {
         <Playback played={replay.played} move={replay.move} on.fold={show(:replay_diagram)}/>

@@ -19,6 +19,8 @@ pub live is_loading = @entries.is_loading
 pub live is_unavailable = @entries.is_unavailable
 pub live has_failed = @entries.has_failed or (@unchecked is some(key) and not @entries.all.has(key))
 
+pub fn has(played: Finished) -> Bool { @entries.all.get(link.write(played)) is some(:kept(_)) }
+
 fn put(key: Str) {
   @entries.set(key, shelving.entry_for(@entries.all, key, Clock.now().ms()))
 }

@@ -2,10 +2,11 @@
 import icons { Icon }
 import widgets/list_keys
 import ../record/finished { Finished }
+import ../record/link
 import ../rules/ball
-import ../state/news
 import ../state/replaying
 import ./board
+import ./keepsake { Keepsake }
 import ./lookahead { Lookahead }
 import ./play { Survey, Tools }
 import ./scores { Scores }
@@ -14,10 +15,7 @@ pub view Playback(played: Finished, move: Int, on.fold) {
   <main class="replay">
     <div class="column">
       <Scores/>
-      <section class="keepsake slip" aria-label="This game">
-        <h3>{news.cast_of(played.setup)}</h3>
-        <button class="primary" on.click={on.fold()}>"See how to fold it"</button>
-      </section>
+      <Keepsake key={link.write(played)} played={played} on.fold={on.fold()}/>
       if move < played.game.moves.size { <Lookahead/> }
     </div>
     <div class="column middle">

@@ -1,0 +1,8 @@
+.keepsake { grid-area: keepsake; gap: 0.5rem }
+
+.pair { display: flex; gap: 0.5rem }
+.pair button { flex: 1 1 auto }
+
+p { color: var(--soft-ink) }
+[role="status"]:empty { margin-top: -0.5rem }
+textarea { width: 100%; margin-top: 0.4rem; font-size: 0.8rem; word-break: break-all }
