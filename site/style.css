@@ -14,8 +14,8 @@
 html, body { background: var(--desk) }
 h1, h2, h3, p { margin: 0 }
 h2, h3 { font-family: var(--font-heading) }
-button:where(:not(.primary)) { background: var(--sheet); border: 1px solid var(--rule) }
-button:where(:not(.primary):enabled:hover) { border-color: var(--soft-ink) }
+:where(.page) button:where(:not(.primary, .danger)) { background: var(--sheet); border: 1px solid var(--rule) }
+:where(.page) button:where(:not(.primary, .danger):enabled:hover) { border-color: var(--soft-ink) }
 canvas { display: block; width: 100%; height: auto }
 
 /* The page sets --first and --second to the players' papers. */
@@ -24,7 +24,17 @@ canvas { display: block; width: 100%; height: auto }
 
 .page { max-width: 96rem; margin: auto; padding: 0 clamp(0.75rem, 2.2vw, 2rem) 1rem; background: none }
 
-.unsaved { position: sticky; top: 0; z-index: 1; background: var(--sheet) }
+.unsaved {
+  position: sticky;
+  top: 0;
+  z-index: 1;
+  padding: 0.5rem 0.75rem;
+  border-radius: 0 0 0.5rem 0.5rem;
+  background: #a8452e;
+  color: white;
+  font-size: 0.875rem;
+  text-align: center;
+}
 
 .masthead { display: flex; align-items: center; gap: 0.5rem; min-height: 4.25rem }
 .masthead h1 { margin-right: auto; font-size: clamp(1.15rem, 4vw, 1.7rem) }
@@ -111,15 +121,15 @@ figcaption { margin-top: 0.25rem; color: var(--soft-ink); font-size: 0.8rem; tex
 }
 
 /* Away from the game, a phone's masthead gives its room to the way back. */
-@media (max-width: 44rem) {
-  .away .new { display: none }
+@media (max-width: 48rem) {
+  .away h1 { display: none }
+  .away .back { margin-right: auto }
 }
 
-@media (max-width: 35rem) {
-  .masthead { gap: 0.35rem }
-  .masthead button { padding-inline: 0.55rem }
-  .masthead .back { margin-right: auto }
-  .away h1 { display: none }
+@media (max-width: 28rem) {
+  .masthead { gap: 0.3rem }
+  .masthead button { padding-inline: 0.45rem; font-size: 0.875rem }
+  .away .new { display: none }
 }
 
 @media print {

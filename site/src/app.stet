@@ -114,7 +114,7 @@ view Page() {
     style.--second={shown.papers.second.css}
   >
     if shelf.has_failed {
-      <p class="alert danger unsaved" role="alert">
+      <p class="unsaved" role="alert">
         "This browser couldn’t store your shelf. Its latest changes will be lost when you leave."
       </p>
     }

@@ -1,6 +1,6 @@
 // Steps and questions that the page tests share.
 import json
-import test_tabs { BrowserTab, TestColor, css, open_blank_tab, open_tab, wait }
+import test_tabs { BoundingBox, BrowserTab, TestColor, css, open_blank_tab, open_tab, wait }
 import ./record/shelving { Entry }
 import ./rules/ball
 import ./rules/examples
@@ -95,6 +95,10 @@ pub fn play(tab: BrowserTab, names: Str) {
   }
 
   tab.hover(css("h1"))
+}
+
+pub fn is_inside(box: BoundingBox, width: Int, height: Int) -> Bool {
+  0.0 <= box.x <= F64(width) - box.width and 0.0 <= box.y <= F64(height) - box.height
 }
 
 pub type Look = coral | indigo | blank

@@ -46,10 +46,10 @@ ol { margin: 0; padding: 0; outline: none; list-style: none }
 b { font: 700 1.25rem var(--font-heading) }
 
 @media (max-width: 30rem) {
-  .entry { position: relative; padding-right: 0 }
-  .open { gap: 0.5rem; padding: 0.5rem }
+  .entry { padding-right: 0.5rem }
+  .open { gap: 0.5rem; padding: 0.5rem 0.25rem }
   .floating { width: 5.5rem }
-  .about { gap: 0 }
-  b { font-size: 1.15rem }
-  .remove { position: absolute; right: 0.5rem; bottom: 0.5rem }
+  b { font-size: 1.1rem }
+  .remove { width: 2.5rem; height: 2.5rem; padding: 0 }
+  .remove span { display: none }
 }

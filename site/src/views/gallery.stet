@@ -49,8 +49,8 @@ view Entry(played: Finished, on.open) {
         <span class="cast">" {news.cast_of(played.setup)}"</span>
       </span>
     </button>
-    <button class="remove" on.click={await shelf.ask_to_remove(played)}>
-      <Icon name={icons.trash_2}/>"Remove"
+    <button class="remove" aria-label="Remove" on.click={await shelf.ask_to_remove(played)}>
+      <Icon name={icons.trash_2}/><span>"Remove"</span>
     </button>
   </li>
 }

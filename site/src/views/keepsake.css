@@ -4,5 +4,5 @@
 .pair button { flex: 1 1 auto }
 
 p { color: var(--soft-ink) }
-[role="status"]:empty { margin-top: -0.5rem }
+[role="status"]:empty { position: absolute }
 textarea { width: 100%; margin-top: 0.4rem; font-size: 0.8rem; word-break: break-all }

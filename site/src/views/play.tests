@@ -1,12 +1,8 @@
-import test_tabs { BoundingBox, BrowserTab, css, wait }
-import ../driver { resume_game, the_ball, the_map }
+import test_tabs { BrowserTab, css, wait }
+import ../driver { is_inside, resume_game, the_ball, the_map }
 import ../rules/examples
 
 with test_tabs
-
-fn is_inside(box: BoundingBox, width: Int, height: Int) -> Bool {
-  0.0 <= box.x <= F64(width) - box.width and 0.0 <= box.y <= F64(height) - box.height
-}
 
 // The ball, whose turn it is and both scores show together, with no scrolling.
 fn expect_game_in_view(tab: BrowserTab, width: Int, height: Int) {

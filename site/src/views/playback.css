@@ -7,7 +7,7 @@
 
 .column { display: flex; flex-direction: column; gap: 0.75rem }
 .middle { gap: 0.5rem }
-.held { align-self: center; width: min(100%, max(100dvh - 20rem, 18rem)) }
+.held { align-self: center; width: min(100%, max(100dvh - 21.5rem, 18rem)) }
 .middle :global(.tools) { margin: 0 }
 
 .stepper { display: flex; align-items: center; justify-content: center; gap: 0.4rem }
@@ -49,3 +49,41 @@
 .moves .pull small { color: inherit; font-size: 0.64rem }
 .moves [aria-current] { background-color: var(--foreground); color: var(--sheet) }
 .moves [aria-current] small { color: inherit }
+
+/* One column, in which the ball shrinks until the buttons under it show too. */
+@media (max-width: 60rem) {
+  .replay {
+    grid-template:
+      "scores" "stage" "stepper" "tools" "advice" "keepsake" "moves" "survey" / minmax(0, 1fr);
+  }
+
+  .column { display: contents }
+  .held { grid-area: stage; justify-self: center; width: clamp(10rem, 100svh - 21rem, min(100%, 34rem)) }
+  .stepper { grid-area: stepper }
+  .middle :global(.tools) { grid-area: tools }
+  .moves { grid-area: moves; margin: 0 }
+}
+
+/* There's no room for the count between the buttons, so it goes above them. */
+@media (max-width: 32rem), (60rem < width <= 68rem), (width <= 60rem) and (max-height: 32rem) {
+  .stepper { display: grid; grid-template-columns: repeat(4, auto); justify-content: normal; gap: 0.3rem }
+  .stepper button { gap: 0; min-height: 2.5rem; padding-inline: 0.2rem; font-size: 0.875rem }
+  .count { grid-area: 1 / 1 / 2 / 5; line-height: 1.1 }
+}
+
+/* A phone held sideways. The buttons are beside the ball, where no change of words can move them. */
+@media screen and (orientation: landscape) and (width <= 60rem) and (max-height: 32rem) {
+  .replay {
+    --picture-width: min(100svh - 3.5rem, 46vw);
+    grid-template:
+      "stepper stage" auto
+      "scores stage" auto
+      "scores tools" 1fr
+      "keepsake advice" auto
+      "moves moves" auto
+      "survey survey" auto
+      / minmax(0, 1fr) var(--picture-width);
+  }
+
+  .held { width: 100% }
+}

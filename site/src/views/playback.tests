@@ -207,3 +207,34 @@ test "the diagram is of the replay's finished ball, in its papers, whichever mov
   tab.click("Back to the ball")
   expect move_count(tab) == "Move 4 of 30"
 }
+
+test "on a phone held either way, the whole ball, Previous and Next show together" {
+  set_time_limit(240s)
+  tab = test_tabs.open_blank_tab()
+
+  // A touch screen has larger text and buttons.
+  if each(false, true) { tab.add_touch_screen() }
+  tab.store(:local, "game", driver.saved_game("AB KL"))
+  tab.visit("/")
+  tab.set_frame_rate(10)
+  replay(tab, examples.five_to_seven, setup: "coral-dragon-first")
+  for move in [40, 30, 0] {
+    go_to_move(tab, move)
+    for (width, height) in [
+      (844, 390), (568, 320), (360, 640), (320, 568), (390, 664), (667, 300), (932, 430),
+      (768, 1024),
+    ] {
+      tab.resize(width, height)
+      tab.scroll_by(css("html"), 0.0, -5000.0)
+      wait(300ms)
+      boxes = [the_ball, "Previous", "Next", css(".count")].map(target => tab.bounding_box(target))
+      for box in boxes {
+        expect driver.is_inside(box, width, height)
+          and boxes.count(other => other.overlaps(box)) == 1
+      }
+
+      expect boxes[0].width >= 230.0 and boxes[0].height == boxes[0].width
+      expect not tab.overflows_horizontally(css("html, .stepper, .masthead"))
+    }
+  }
+}

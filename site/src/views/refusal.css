@@ -1,7 +1,7 @@
 .refusal {
   justify-items: center;
   max-width: 34rem;
-  margin: clamp(0rem, 30dvh - 6rem, 8rem) auto 0;
+  margin: clamp(0.5rem, 30dvh - 6rem, 8rem) auto 0;
   padding: clamp(1rem, 5dvh, 2.5rem) 1.25rem;
   text-align: center;
 }

@@ -1,0 +1,62 @@
+import test_tabs { css, open_tab, wait }
+import ../driver { look_at, shelve }
+import ../rules/ball
+import ../rules/examples { five_to_seven, seven_to_five, six_all }
+
+with test_tabs
+
+test "each entry has a picture of its own ball" {
+  tab = open_tab("/")
+  shelve(tab, examples.link(seven_to_five), place: 1)
+  shelve(tab, examples.link(seven_to_five.words().list().reversed().join(" ")), place: 2)
+  tab.click("Shelf")
+  for (result, expected) in [
+    ("Coral wins, 7 to 5", [driver.Look.coral, :indigo]),
+    ("Indigo wins, 7 to 5", [:indigo, :coral]),
+  ] {
+    picture = test_tabs.in_row(result, css("canvas"))
+    expect ["AB", "AE"].map(name => look_at(tab, picture, driver.on_ball(name))) == expected
+  }
+}
+
+test "the keyboard alone can open an entry, and remove one" {
+  tab = open_tab("/")
+  shelve(tab, examples.link(six_all))
+  tab.press_in("Shelf", "enter")
+  tab.press_in(css(".open"), "enter")
+  expect driver.move_count(tab) == "Move 38 of 38"
+  tab.press_in("Shelf", "enter")
+  tab.press_in(css(".open"), "tab")
+  tab.press("enter")
+  tab.press("escape")
+  expect driver.entries(tab).size == 2
+  tab.press("enter")
+  tab.press_in("Remove it", "enter")
+  expect driver.entries(tab) == []
+}
+
+test "a shelf of 200 games fits a phone, and its oldest can be reached and opened" {
+  set_time_limit(240s)
+  tab = open_tab("/")
+  tab.set_frame_rate(10)
+  shelve(tab, examples.link(five_to_seven, setup: "amber-dragon-second"), place: 0)
+  for place in 1..200 {
+    // The two choices are of the first two moves, so no two games are alike.
+    var choices = [u8(0); 42]
+    (choices[0], choices[1]) = (u8(place / 20), u8(place % 20))
+    moves = examples.whole_game(choices).map(ball.unit_name).join(" ")
+    shelve(tab, examples.link(moves), place: place)
+  }
+
+  oldest = css(".open", showing: "Dragon played Amber")
+  for (width, height) in [(844, 390), (568, 320), (360, 640)] {
+    tab.resize(width, height)
+    tab.click("Shelf")
+    expect tab.is_visible("200 finished balls, newest first")
+    tab.scroll_by(css("html"), 0.0, 100_000.0)
+    wait(1s)
+    expect not tab.overflows_horizontally(css("html, .entry"))
+    tab.tap(oldest)
+    expect driver.move_count(tab) == "Move 40 of 40"
+  }
+}
