@@ -58,6 +58,15 @@ task follow_screens {
 task follow_links {
   restart on router.fragment()
 
+  loop {
+    follow_link()
+
+    // Pasting the link that's already in the address changes nothing that the router sees.
+    await Window.wait_for(["popstate"])
+  }
+}
+
+fn follow_link() {
   if router.fragment().is_empty() {
     // The browser's Back has left the link.
     if @screen is :replay | :replay_diagram | :refusal { show(:play) }
@@ -72,7 +81,7 @@ fn show(next: Screen) {
   if next is not (:replay | :replay_diagram) {
     replaying.close()
 
-    // Otherwise a reload would open the link again, and pasting it again would do nothing.
+    // Otherwise a reload would open the link again.
     if next != :refusal and not router.fragment().is_empty() {
       router.push(Href.on_this_site(router.url.cut('#').0) else "#")
     }

@@ -1,0 +1,87 @@
+#!/usr/bin/env python3
+"""What a page test can't do to the built site: serve it from a folder, paste in its address bar,
+refuse it the clipboard or its database, and give it a very long shelf."""
+import json, random, sys, time
+
+sys.dont_write_bytecode = True
+from support import chromium
+
+MOVES = "AB AE AC AF AD BF BC BK BG CH CG CD DE DH DI GH EF EI EJ GL FJ HI FK JL GK IJ IL JK HL KL".split()
+LINK = "amber-crane-second-" + "-".join(MOVES)
+LONG_SHELF = 10_000
+
+
+def visit(tab, address, text):
+    tab.call("Page.navigate", url=address)
+    tab.wait_for(text)
+
+
+def links(tab, page):
+    visit(tab, page, "Start folding")
+    visit(tab, f"{page}#{LINK}", "Move 30 of 30")
+    tab.click("See how to fold it")
+    tab.wait_for("Fold this ball")
+    visit(tab, f"{page}#{LINK}", "Move 30 of 30")
+
+    tab.run("navigator.clipboard.writeText = () => Promise.reject(); document.execCommand = () => false")
+    tab.click("Copy link")
+    tab.wait_for("wouldn’t copy the link")
+    shown = tab.run("document.querySelector('textarea').value")
+    assert shown == f"{page}#{LINK}", shown
+
+    tab.click("Keep")
+    tab.wait_for("Kept")
+    tab.click("Shelf")
+    tab.wait_for("1 finished ball")
+    assert tab.run("location.href") == page
+
+
+def long_shelf(tab, page):
+    # Any order of the thirty inserts is a game. These are stored as Stet stores a file, and are all
+    # newer than the one that was kept.
+    shuffle, now = random.Random(1), int(time.time() * 1000) + 1000
+    files = [
+        {
+            "key": "shelf/coral-friend-first-" + "-".join(shuffle.sample(MOVES, 30)),
+            "body": json.dumps({"kept": now + place}),
+            "name": "", "type": "", "lastModified": 0,
+        }
+        for place in range(1, LONG_SHELF)
+    ]
+    tab.run("""new Promise(done => indexedDB.open("stet-files/").onsuccess = event => {
+      const writing = event.target.result.transaction("files", "readwrite")
+      for (const file of %s) writing.objectStore("files").put(file)
+      writing.oncomplete = () => done()
+    })""" % json.dumps(files))
+
+    start = time.time()
+    visit(tab, page + "&again", "Start folding")
+    tab.click("Shelf")
+    tab.wait_for(f"{LONG_SHELF:,} finished balls")
+    print(f"a shelf of {LONG_SHELF:,} showed in {time.time() - start:.1f} s")
+    while not tab.run("scrollTo(0, 1e9), document.body.innerText.includes('Crane played Amber')"):
+        time.sleep(0.1)
+    assert tab.run("document.querySelectorAll('canvas').length") < 50
+    tab.click("Crane played Amber")
+    tab.wait_for("Move 30 of 30")
+
+
+def no_database(tab, page):
+    finished = json.dumps({"setup": {"opponent": "friend"}, "moves": list(range(30))})
+    tab.call("Page.addScriptToEvaluateOnNewDocument", source=f"""
+      localStorage.game = {json.dumps(finished)}
+      indexedDB.open = () => {{ throw new DOMException("refused", "SecurityError") }}
+    """)
+    visit(tab, page, "The ball is finished")
+    tab.wait_for("couldn’t store your shelf")
+    tab.click("Shelf")
+    tab.wait_for("won’t let the page read your shelf")
+
+
+def check(tab, address):
+    tab.call("Page.enable")
+    for part in [links, long_shelf, no_database]:
+        part(tab, address + "index.html?from=ann")
+
+
+chromium.run(check)
