@@ -14,11 +14,11 @@ import ./state/session
 import ./state/shelf
 import ./state/shown
 import ./views/diagram { Diagram }
+import ./views/gallery { Shelf }
 import ./views/play { Play }
 import ./views/playback { Playback }
 import ./views/refusal { Refusal }
 import ./views/rulebook { Rulebook }
-import ./views/gallery { Shelf }
 import ./views/welcome { Welcome }
 
 const config = site.Config { base: "./", wasm: ["site/src/search/search"] }
@@ -33,8 +33,8 @@ claim never uses Storage.set except [
   Storage.set_file,
 ]
 
-// A ball leaves the shelf only after a yes.
-claim never uses shelf.remove except [shelf.ask_to_remove]
+// Nothing removes a ball but the function that asks first.
+claim never uses shelf.remove except [gallery.ask_to_remove]
 
 type Screen = welcome | play | diagram | shelf | replay | replay_diagram | refusal
 

@@ -30,7 +30,13 @@ pub fn Finished.up_to(self, move: Int) -> Game {
   require 0 <= move <= @game.moves.size
   claim result.moves == @game.moves[..move]
 
-  Game(@game.moves[..move])
+  earlier = Game(@game.moves[..move])
+  proof position.locks_outlast_any_moves(
+    Position {},
+    @game.moves,
+    min(earlier.moves.size + 1, move),
+  )
+  earlier
 }
 
 // For each move, whether it pulled a unit out.

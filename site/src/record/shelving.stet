@@ -19,7 +19,6 @@ pub fn rows(entries: Entries) -> List<Row> {
     entries.get(row.link) == Entry.kept(row.place) and link.write(row.played) == row.link
   }
 
-  // Whatever else is stored, every game that's kept is listed.
   claim every key, entry in entries {
     if row_for(key, entry) is some(row) { result.has(row) }
   }
@@ -36,13 +35,19 @@ pub fn rows(entries: Entries) -> List<Row> {
 }
 
 fn row_for(key: Str, entry: Entry) -> Row? {
-  claim every played: Finished {
-    if link.write(played) == key and entry is :kept(_) { result?.played == played }
-  }
-
   :kept(place) = entry else return none
   played = try link.parse(key)
   if link.write(played) == key { Row { link: key, place, played } } else { none }
+}
+
+// Whatever else is stored, and however damaged that is, a game that's kept is listed.
+pub proof fn a_kept_game_is_listed(entries: Entries, played: Finished, place: Int) {
+  require entries.get(link.write(played)) == Entry.kept(place)
+  claim if row_for(link.write(played), :kept(place)) returns _ {
+    rows(entries).has(Row { link: link.write(played), place, played })
+  }
+
+  link.every_link_opens_its_own_game(played)
 }
 
 // The entry for a game that's finished or kept at this time. A new one goes in front of the rest,

@@ -1,11 +1,9 @@
 // The finished games that are kept in the browser. Each is stored by itself, so that neither
 // another tab's save nor a damaged entry can cost the rest.
 import storage
-import widgets/dialog
 import ../record/finished { Finished }
 import ../record/link
 import ../record/shelving { Entry }
-import ./news
 
 const folder = "shelf"
 
@@ -47,16 +45,4 @@ pub action adopt(played: Finished) {
   }
 }
 
-pub fn ask_to_remove(played: Finished) {
-  claim before remove(_) { dialog.confirm returned true }
-
-  is_agreed = await dialog.confirm(
-    "Remove this ball?",
-    detail: "{news.result_of(played)}, in {played.game.moves.size} moves. Its replay and its diagram go with it.",
-    accept: "Remove it",
-    is_destructive: true,
-  )
-  if is_agreed { remove(played) }
-}
-
-fn remove(played: Finished) { @entries.set(link.write(played), :removed) }
+pub fn remove(played: Finished) { @entries.set(link.write(played), :removed) }

@@ -8,6 +8,16 @@ import ../state/news
 import ../state/shelf
 import ./picture { Picture }
 
+fn ask_to_remove(played: Finished) {
+  is_agreed = await dialog.confirm(
+    "Remove this ball?",
+    detail: "{news.result_of(played)}, in {played.game.moves.size} moves. Its replay and its diagram go with it.",
+    accept: "Remove it",
+    is_destructive: true,
+  )
+  if is_agreed { shelf.remove(played) }
+}
+
 pub view Shelf(on.open: Finished) {
   <main class="shelf">
     <header>
@@ -49,7 +59,7 @@ view Entry(played: Finished, on.open) {
         <span class="cast">" {news.cast_of(played.setup)}"</span>
       </span>
     </button>
-    <button class="remove" aria-label="Remove" on.click={await shelf.ask_to_remove(played)}>
+    <button class="remove" aria-label="Remove" on.click={await ask_to_remove(played)}>
       <Icon name={icons.trash_2}/><span>"Remove"</span>
     </button>
   </li>

@@ -11,7 +11,9 @@ pub view Refusal(on.resume, on.start) {
       if session.has_started {
         <button class="primary" on.click={on.resume()}>"Back to your game"</button>
       }
-      <button class.primary={not session.has_started} on.click={on.start()}>"Start a new game"</button>
+      <button class.primary={not session.has_started} on.click={on.start()}>
+        "Start a new game"
+      </button>
     </div>
   </main>
 }
