@@ -1,6 +1,6 @@
 #!/usr/bin/env python3
 """What a page test can't do to the built site: serve it from a folder, paste in its address bar,
-refuse it the clipboard or its database, and give it a very long shelf."""
+refuse it the clipboard or its database, change its shelf unheard, and give it a very long shelf."""
 import json, random, sys, time
 
 sys.dont_write_bytecode = True
@@ -8,6 +8,7 @@ from support import chromium
 
 MOVES = "AB AE AC AF AD BF BC BK BG CH CG CD DE DH DI GH EF EI EJ GL FJ HI FK JL GK IJ IL JK HL KL".split()
 LINK = "amber-crane-second-" + "-".join(MOVES)
+FINISHED = json.dumps({"setup": {"opponent": "friend"}, "moves": list(range(30))})
 LONG_SHELF = 10_000
 
 
@@ -36,26 +37,42 @@ def links(tab, page):
     assert tab.run("location.href") == page
 
 
-def long_shelf(tab, page):
-    # Any order of the thirty inserts is a game. These are stored as Stet stores a file, and are all
-    # newer than the one that was kept.
-    shuffle, now = random.Random(1), int(time.time() * 1000) + 1000
+def store_unheard(tab, entries):
+    """Stores each link's entry as Stet stores a file, but tells no tab."""
     files = [
-        {
-            "key": "shelf/coral-friend-first-" + "-".join(shuffle.sample(MOVES, 30)),
-            "body": json.dumps({"kept": now + place}),
-            "name": "", "type": "", "lastModified": 0,
-        }
-        for place in range(1, LONG_SHELF)
+        {"key": f"shelf/{link}", "body": json.dumps(entry), "name": "", "type": "", "lastModified": 0}
+        for link, entry in entries.items()
     ]
-    tab.run("""new Promise(done => indexedDB.open("stet-files/").onsuccess = event => {
+    assert tab.run("""new Promise(done => indexedDB.open("stet-files/").onsuccess = event => {
       const writing = event.target.result.transaction("files", "readwrite")
       for (const file of %s) writing.objectStore("files").put(file)
-      writing.oncomplete = () => done()
+      writing.oncomplete = () => done(true)
     })""" % json.dumps(files))
 
+
+def waking_tab(tab, page):
+    # Another tab finished a game and removed it, and this one hears of the game first.
+    tab.click("New game")
+    store_unheard(tab, {"coral-friend-first-" + "-".join(sorted(MOVES)): "removed"})
+    tab.run(f"""document.body.appendChild(document.createElement("iframe"))
+      .contentWindow.localStorage.game = {json.dumps(FINISHED)}""")
+    tab.wait_for("Back to your game")
+    time.sleep(1)
+    visit(tab, page + "&awake", "The ball is finished")
+    tab.click("Shelf")
+    tab.wait_for("newest first")
+    assert tab.run("document.querySelectorAll('.entry').length") == 1
+
+
+def long_shelf(tab, page):
+    # Any order of the thirty inserts is a game. These are all newer than the one that was kept.
+    shuffle, now = random.Random(1), int(time.time() * 1000)
+    store_unheard(tab, {
+        "coral-friend-first-" + "-".join(shuffle.sample(MOVES, 30)): {"kept": now + place}
+        for place in range(1, LONG_SHELF)
+    })
     start = time.time()
-    visit(tab, page + "&again", "Start folding")
+    visit(tab, page + "&again", "The ball is finished")
     tab.click("Shelf")
     tab.wait_for(f"{LONG_SHELF:,} finished balls")
     print(f"a shelf of {LONG_SHELF:,} showed in {time.time() - start:.1f} s")
@@ -67,11 +84,8 @@ def long_shelf(tab, page):
 
 
 def no_database(tab, page):
-    finished = json.dumps({"setup": {"opponent": "friend"}, "moves": list(range(30))})
-    tab.call("Page.addScriptToEvaluateOnNewDocument", source=f"""
-      localStorage.game = {json.dumps(finished)}
-      indexedDB.open = () => {{ throw new DOMException("refused", "SecurityError") }}
-    """)
+    refuse = "indexedDB.open = () => { throw new DOMException('refused', 'SecurityError') }"
+    tab.call("Page.addScriptToEvaluateOnNewDocument", source=refuse)
     visit(tab, page, "The ball is finished")
     tab.wait_for("couldn’t store your shelf")
     tab.click("Shelf")
@@ -80,7 +94,7 @@ def no_database(tab, page):
 
 def check(tab, address):
     tab.call("Page.enable")
-    for part in [links, long_shelf, no_database]:
+    for part in [links, waking_tab, long_shelf, no_database]:
         part(tab, address + "index.html?from=ann")
 
 

@@ -33,6 +33,9 @@ claim never uses Storage.set except [
   Storage.set_file,
 ]
 
+// Every click, tap or key that plays goes through the one function that knows of replays.
+claim never uses session.play except [shown.play]
+
 // Nothing removes a ball but the function that asks first.
 claim never uses shelf.remove except [gallery.ask_to_remove]
 
@@ -67,6 +70,8 @@ task follow_links {
 }
 
 fn follow_link() {
+  claim never uses Storage.set
+
   if router.fragment().is_empty() {
     // The browser's Back has left the link.
     if @screen is :replay | :replay_diagram | :refusal { show(:play) }

@@ -151,3 +151,11 @@ test "random clicks, keys and reloads never break the page" {
   tab.set_frame_rate(2)
   tab.run_random_steps(40)
 }
+
+test "random clicks, keys and reloads never break a replay" {
+  set_time_limit(120s)
+  tab = driver.resume_game("AB KL")
+  tab.visit("/#{examples.link(examples.six_all, setup: "rose-boat-second")}")
+  tab.set_frame_rate(2)
+  tab.run_random_steps(40)
+}

@@ -154,3 +154,10 @@ test "a damaged entry costs only that entry" {
   tab.reload()
   expect look(tab) == just_w + just_d
 }
+
+test "two tabs that each finish the game for the computer at once shelve it once" {
+  tab = resume_game(examples.one_slot_left, against: "boat")
+  other = open_tab("/")
+  wait(3s)
+  expect look(tab) == ["Coral wins, 7 to 5", "42 moves"] and look(other) == entries(tab)
+}

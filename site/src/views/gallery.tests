@@ -60,3 +60,26 @@ test "a shelf of 200 games fits a phone, and its oldest can be reached and opene
     expect driver.move_count(tab) == "Move 40 of 40"
   }
 }
+
+test "pressing Remove twice doesn't answer its own question" {
+  tab = open_tab("/")
+  shelve(tab, examples.link(six_all))
+  tab.resize(568, 320)
+  tab.click("Shelf")
+  asking = tab.bounding_box("Remove")
+  if each(true, false) {
+    tab.point_at("Remove", 15.0, 28.0)
+    tab.double_click("Remove")
+  } else {
+    for button in ["Remove", "Remove it"] {
+      box = tab.bounding_box(button)
+      tab.finger_down(button, asking.x + 15.0 - box.x, asking.y + 28.0 - box.y)
+      tab.finger_up()
+    }
+  }
+
+  // In this window, the button that agrees comes up under that very spot.
+  wait(1s)
+  spot = test_tabs.BoundingBox { x: asking.x + 15.0, y: asking.y + 28.0, width: 1.0, height: 1.0 }
+  expect driver.entries(tab).size == 2 and tab.bounding_box("Remove it").overlaps(spot)
+}

@@ -5,7 +5,7 @@ import ../rules/examples { seven_to_five, six_all }
 with test_tabs
 
 const sent = examples.link(seven_to_five, setup: "amber-crane-second")
-const refusal = "This link doesn’t hold a finished game."
+const refusal = "This link doesn't hold a finished game."
 
 test "a link opens on a first visit, copies as it came, and is stored only by Keep" {
   set_time_limit(120s)
