@@ -54,12 +54,15 @@ The shelf is kept in your browser, newest first, and has no limit.
 - Two games are the same if they have the same moves, papers, opponent and side. Side doesn't count
   between friends. A game that's already there stays one entry, in its place.
 - Remove asks first. A removed game stays off until it's finished or kept again, and is then the newest.
-- If a game can't be stored, the page says so. A damaged entry is left out, and the rest still show.
+  To remember that, the browser keeps its link, marked as removed.
+- If a game can't be stored, the page says so until it has been. The shelf lists it meanwhile, and Keep
+  or the next change tries again. A damaged entry is left out, and the rest still show.
 
 Choose an entry to **replay** it. You can go to any move, inspect any unit, ask for a hint and see how
 to fold the finished ball, but nothing can be played or undone. Players go by their papers. The
-inspector goes to each move's unit, as it does when you play one. Your own game waits meanwhile, even
-on the computer's turn, and comes back with its ball turned as you left it.
+inspector goes to each move's unit, as it does when you play one. In the list of moves, the arrows, Home
+and End go from move to move. Your own game waits meanwhile, even on the computer's turn, and comes back
+with its ball turned as you left it.
 
 **Copy link** gives the page's address, then `#`, then the first paper, the opponent, your side and the
 moves, as in `#amber-crane-second-AB-AE-AC` and so on. Opening it shows the replay, and stores nothing
@@ -68,7 +71,8 @@ until you press Keep.
 - A link with an unknown word, a forbidden move, too few moves or too many is refused whole. Words
   have to be spelled just as the page writes them, capitals included.
 - Between friends the page always writes `first`, and reads `second` as the same game.
-- Leaving a link's replay takes it out of the address, so a reload shows your own game.
+- Leaving a link's replay takes it out of the address, so a reload shows your own game. The browser's
+  Back returns to the link.
 
 These always hold:
 
@@ -79,8 +83,9 @@ These always hold:
 
 ## What's proved
 
-The proofs are about the rules, the search and the tables of the ball. None says what a view draws.
-Where a table never changes, the build tries every case, and the claim rests on that.
+The proofs are about the rules, the search, the tables of the ball, links and the shelf's list. None
+says what a view draws. Where a table never changes, the build tries every case, and the claim rests on
+that.
 
 The brief's rules:
 
@@ -121,6 +126,18 @@ The search:
 - It always ends. That it never panics isn't proved, so these claims, and the one about turning, are
   about the searches that return.
 
+Links and the shelf:
+
+- **Every finished game's link reads back as exactly that game.** A link is read as a game only if its
+  words spell all of that game and nothing more, though between friends it may name either side.
+- **No link or shelf entry holds a forbidden move,** or stops before the ball is full. A replay's
+  position is just what that many of the game's moves lead to.
+- Of the entries that the browser hands over, the shelf lists each game that's kept and no other, from
+  the highest place down. A game that's kept again keeps its place. A new one gets a higher place than
+  the rest, whatever the clock says, unless a damaged entry has the highest number there is.
+- The compiler checks that opening a link stores nothing, and that only the function that asks first
+  can mark a ball as removed. That it waits for a yes is only tested.
+
 ## What's only tested
 
 - Any unit can be brought to the front of the ball and picked there, from generated poses and on the
@@ -132,6 +149,10 @@ The search:
 - All that the page shows and does, including the words of a hint, the diagram's steps, gold rims and
   colors read back from its canvases, interrupted gestures, damaged saves and two tabs at once.
 - That a tap, click or key plays the move that was meant, and no other.
+- That a finished game gets stored, and stays until it's removed, with two tabs, full or refused storage
+  and damaged entries. A shelf of 10,000 games opens in about a second.
+- That nothing in a replay plays or undoes a move in your own game, and that a hint stays with its position.
+- Getting a link into the clipboard, and out of the address.
 - That each picture is painted again if the browser wipes it.
 
 The five pictures of folding a unit were worked out from its geometry, and not tried on paper.
@@ -142,14 +163,17 @@ The five pictures of folding a unit were worked out from its geometry, and not t
 |-|-|
 | rules/ | The ball, the moves, the sixty turns and the order of assembly. Start here. |
 | search/ | Alpha-beta search, which files a position's turned copies as one. It runs as Wasm, in a worker. |
+| record/ | A finished game, its link, and the order of the shelf. |
 | shape/ | The geometry of the ball and of the flat map. |
 | paint/ | Painting a scene on a 2D canvas. |
-| state/ | The saved game, the camera, and what the person is looking at. |
+| state/ | The saved game, the shelf, the camera, and what the person is looking at. shown.stet says whose game is on the screen. |
 | views/ | The screens. |
 
 Claims stand beside the code that they're about, and longer proofs are in the `_proof` files.
 search/best_play.stet defines what the search is proved to find.
 
-It uses Stet's look, icons, dialog, shortcuts and extra/gestures. It leaves extra/zoomable, since the
-ball turns and doesn't pan, and extra/undo, since the saved moves are already the history. It leaves
-tooltips too, which attach to elements, and the units are shapes on a canvas.
+It uses Stet's look, icons, dialog, shortcuts, list_keys and extra/gestures. It leaves extra/zoomable,
+since the ball turns and doesn't pan, and extra/undo, since the saved moves are already the history. It
+leaves tooltips too, which attach to elements, and the units are shapes on a canvas. It leaves
+extra/data_table, since the shelf is a list of pictures in one fixed order, and toasts, since a failed
+save has to show for just as long as it's true, and a link that wasn't copied has to be selected.
