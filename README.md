@@ -136,7 +136,7 @@ Links and the shelf:
   the highest place down. A game that's kept again keeps its place. A new one gets a higher place than
   the rest, whatever the clock says, unless a damaged entry has the highest number there is.
 - The compiler checks that opening a link stores nothing, and that only the function that asks first
-  can mark a ball as removed. That it waits for a yes is only tested.
+  calls the shelf's `remove`. That it waits for a yes is only tested.
 
 ## What's only tested
 

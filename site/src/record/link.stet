@@ -13,12 +13,9 @@ pub fn write(played: Finished) -> Text {
 
   chosen = played.setup
   var text = "{chosen.papers.first.name}-{chosen.opponent.name}-{chosen.seat.name}"
-  proof three_words_split(chosen.papers.first.name, chosen.opponent.name, chosen.seat.name)
   for done, move in played.game.moves {
     invariant spells(text.parts('-'), chosen, played.game.moves[..done])
 
-    proof a_name_is_one_word(move)
-    proof parts_join(text, '-', ball.unit_name(move))
     text.add("-{ball.unit_name(move)}")
   }
 

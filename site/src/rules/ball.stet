@@ -116,6 +116,7 @@ pub proof fn every_unit_can_be_picked_from_a_list(unit: Unit) {
 pub proof fn names_differ(unit: Unit, other: Unit) {
   claim (unit_name(unit) == unit_name(other)) == (unit == other)
 
+  // A name's two letters give its unit's two points.
   prove unit_name(unit).bytes[0] == letters[ends[unit].0]
     and unit_name(unit).bytes[1] == letters[ends[unit].1]
   prove unit_name(other).bytes[0] == letters[ends[other].0]
