@@ -33,7 +33,6 @@ So that nothing is played or lost by accident:
 
 The brief left these open, so they're this page's choices:
 
-- Each player has three pulls.
 - A pulled slot can't be refilled on the next turn, or a pull would achieve nothing.
 - A lock is for good, even if a neighbor that made it is pulled. A claim isn't: a pull can undo it.
 - Six points each is a draw. That's common between equals: the computer draws about half to three
@@ -46,13 +45,28 @@ already weighed a turned copy: a different position on the ball, held still, tha
 same. A position that's reached again by other moves is skipped too, but isn't counted. Copies among
 your own next moves aren't in the figure, since the panel's first line gives those.
 
+## Evening up a game
+
+Each player begins with 0, 1, 2 or 3 **pulls**, as chosen on the welcome screen. It's three each on a
+first visit, and in any game, shelf entry or link from an older page. One number is for the paper that
+goes first and one for the paper that goes second, whoever plays them. They take effect when the game
+starts, and last through Undo and a reload.
+
+A player's card has a hand for each pull that they began with, and fades the spent ones. Rules gives
+both numbers unless they're three each. In a replay, the cards, hints and Rules go by that game's.
+
+These always hold:
+
+- Nobody, person or computer, ever pulls more often than they were given.
+- A game with three pulls each plays, and is hinted, exactly as it was before there was a choice.
+
 ## The shelf, replays and links
 
 Every game goes on the **shelf** as it finishes, and so does a finished game that an older page saved.
 The shelf is kept in your browser, newest first, and has no limit.
 
-- Two games are the same if they have the same moves, papers, opponent and side. Side doesn't count
-  between friends. A game that's already there stays one entry, in its place.
+- Two games are the same if they have the same moves, papers, opponent, side and starting pulls. Side
+  doesn't count between friends. A game that's already there stays one entry, in its place.
 - Remove asks first. A removed game stays off until it's finished or kept again, and is then the newest.
   To remember that, the browser keeps its link, marked as removed.
 - If a game can't be stored, the page says so until it has been. The shelf lists it meanwhile, and Keep
@@ -68,6 +82,8 @@ with its ball turned as you left it.
 moves, as in `#amber-crane-second-AB-AE-AC` and so on. Opening it shows the replay, and stores nothing
 until you press Keep.
 
+- Unless the pulls were three each, the first paper's number and the second's come before the moves, as
+  in `#amber-crane-second-0-2-AB-AE-AC`. Three each is never written, so a link with `3-3` is refused.
 - A link with an unknown word, a forbidden move, too few moves or too many is refused whole. Words
   have to be spelled just as the page writes them, capitals included.
 - Between friends the page always writes `first`, and reads `second` as the same game.
