@@ -19,7 +19,7 @@ pub fn of(setup: Setup, moves: [Unit]) -> Finished? {
       and (setup.opponent == :friend or it.setup.seat == setup.seat)
   }
 
-  played = Game(moves)
+  played = Game(position.three_each, moves)
   if played.moves.size < moves.size or not played.now.is_complete() { return none }
   seat = if setup.opponent == :friend { :first } else { setup.seat }
   Finished { setup: Setup { ..setup, seat }, game: played }
@@ -30,9 +30,9 @@ pub fn Finished.up_to(self, move: Int) -> Game {
   require 0 <= move <= @game.moves.size
   claim result.moves == @game.moves[..move]
 
-  earlier = Game(@game.moves[..move])
+  earlier = Game(@game.pulls, @game.moves[..move])
   proof position.locks_outlast_any_moves(
-    Position {},
+    position.opening(@game.pulls),
     @game.moves,
     min(earlier.moves.size + 1, move),
   )

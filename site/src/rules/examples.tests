@@ -1,6 +1,6 @@
 // Ways for tests to set up a position.
 import ./ball { Unit }
-import ./position { Position }
+import ./position { Allowance, Position, three_each }
 
 pub fn unit(name: Str) -> Unit { ball.unit_named(name) else panic("no unit is named {name}") }
 
@@ -49,8 +49,8 @@ pub fn link(moves: Str, setup: Str = "coral-friend-first") -> Text {
 }
 
 // The moves of a whole game, each picked by one of the choices.
-pub fn whole_game(choices: [u8; 42]) -> List<Unit> {
-  var reached = Position {}, made = List<Unit>()
+pub fn whole_game(choices: [u8; 42], pulls: Allowance = three_each) -> List<Unit> {
+  var reached = position.opening(pulls), made = List<Unit>()
   for choice in choices {
     if reached.is_complete() { break }
     moves = reached.moves()

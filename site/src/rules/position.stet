@@ -3,10 +3,10 @@ import ./ball { Point, Unit, unit_count }
 
 part position_proof
 
-pub const pulls_each = 3
+pub const most_pulls = 3
 pub const units_to_claim = 3
 
-pub type Pulls = Int where 0 <= it <= pulls_each
+pub type Pulls = Int where 0 <= it <= most_pulls
 pub type Player = first | second
 
 pub fn Player.rival(self) -> Player {
@@ -40,8 +40,24 @@ pub type Slots = [Slot; unit_count]
 pub data Position {
   slots: Slots = [Slot.open; unit_count],
   mover: Player = :first,
-  first_pulls: Pulls = pulls_each,
-  second_pulls: Pulls = pulls_each,
+  first_pulls: Pulls = most_pulls,
+  second_pulls: Pulls = most_pulls,
+}
+
+// How many pulls each player begins with.
+pub data Allowance { first: Pulls, second: Pulls }
+
+pub const three_each = Allowance { first: 3, second: 3 }
+
+pub fn Allowance.of_player(self, player: Player) -> Pulls {
+  if player == :first { @first } else { @second }
+}
+
+pub fn opening(pulls: Allowance) -> Position {
+  claim result.mover == :first and every unit: Unit { result.slots[unit] == :open }
+  claim result.pulls_left(:first) == pulls.first and result.pulls_left(:second) == pulls.second
+
+  Position { first_pulls: pulls.first, second_pulls: pulls.second }
 }
 
 pub fn Position.pulls_left(self, player: Player) -> Pulls {

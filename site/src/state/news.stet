@@ -47,7 +47,7 @@ pub fn last_move() -> Text {
   if shown.is_replay and moves.is_empty() { return "The ball is empty. Drag it to turn it." }
   move =
     moves.last() else return "Drag the ball to turn it, and choose any diamond to insert a unit."
-  before = Game(moves[..moves.size - 1]).now
+  before = Game(shown.game.pulls, moves[..moves.size - 1]).now
   verb = if before.ruling(move) == :pull { "pulled out" } else { "inserted" }
   effects = effects_of(before, move)
   ending = if effects.is_empty() { "" } else { ", which {listed(effects)}" }

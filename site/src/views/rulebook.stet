@@ -4,7 +4,7 @@ import widgets/shortcuts
 import ../paint/scene { Scene }
 import ../rules/ball
 import ../rules/game { Game }
-import ../rules/position { pulls_each }
+import ../rules/position { most_pulls, three_each }
 import ../state/camera
 import ../state/commands
 import ../state/shown
@@ -22,7 +22,7 @@ pub view Rulebook(on.close) {
         "and lays a flap on two of its neighbors."
       </Rule>
       <Rule title="Or pull" moves="AB AD AE AB">
-        "Up to {pulls_each} times a game, you may pull out a rival’s loose, striped unit instead. "
+        "Up to {most_pulls} times a game, you may pull out a rival’s loose, striped unit instead. "
         "They can’t refill that slot on their next turn."
       </Rule>
       <Rule title="Two flaps lock" moves="AB AC BF">
@@ -48,7 +48,7 @@ pub view Rulebook(on.close) {
 // Each example is about unit AB, so that one is outlined.
 view Rule(title: Str, moves: Str, children: view()) {
   live example = Scene {
-    position: Game(ball.units_named(moves)).now,
+    position: Game(three_each, ball.units_named(moves)).now,
     papers: shown.papers,
     pose: camera.opening_pose,
     outlined: ball.units_named("AB"),

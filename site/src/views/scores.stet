@@ -32,7 +32,7 @@ view Side(player: Player) {
     </h3>
     <p class="total">"{@now.score(player)}"</p>
     <p class="pulls">
-      for pull in 0..position.pulls_each {
+      for pull in 0..shown.game.pulls.of_player(player) {
         <span class.spent={pull >= @pulls}><Icon name={icons.hand}/></span>
       }
       "{@pulls.with_noun("pull", "pulls")} left"

@@ -5,7 +5,7 @@ import ../paint/scene { Scene }
 import ../record/setup { Setup }
 import ../rules/ball
 import ../rules/game { Game }
-import ../rules/position { Player }
+import ../rules/position { Player, three_each }
 import ../search/opponent { Opponent }
 import ../shape/space { Spot }
 import ../state/camera
@@ -83,7 +83,7 @@ view Choice(is_chosen: Bool, children: view(), ...button) {
   <button type="button" class="choice" aria-pressed={is_chosen} ...>children()</button>
 }
 
-const sample_ball = Game(ball.units).now
+const sample_ball = Game(three_each, ball.units).now
 const radians_a_second = 0.22
 
 view Showpiece(papers: Papers) {
