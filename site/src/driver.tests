@@ -24,10 +24,25 @@ pub fn saved_game(moves: Str, against: Str = "friend") -> Text {
   json.fill(`{"setup": {"opponent": ?}, "moves": ?}`, against, examples.units(moves))
 }
 
+// Opens a saved game between friends, which began with these pulls.
+pub fn resume_uneven(first: Int, second: Int, moves: Str) -> BrowserTab {
+  saved = json.fill(
+    `{"setup": {"opponent": "friend", "pulls": {"first": ?, "second": ?}}, "moves": ?}`,
+    first,
+    second,
+    examples.units(moves),
+  )
+  open_saved(saved, "tab")
+}
+
 // Opens a saved game, which is quicker than playing up to it.
 pub fn resume_game(moves: Str, against: Str = "friend", browser: Str = "tab") -> BrowserTab {
+  open_saved(saved_game(moves, against: against), browser)
+}
+
+fn open_saved(saved: Str, browser: Str) -> BrowserTab {
   tab = open_blank_tab(browser: browser)
-  tab.store(:local, "game", saved_game(moves, against: against))
+  tab.store(:local, "game", saved)
   tab.visit("/")
   tab.set_frame_rate(10)
   tab
@@ -57,6 +72,16 @@ pub fn entries(tab: BrowserTab) -> List<Text> { tab.texts(css(".entry b, .entry 
 pub fn report(tab: BrowserTab) -> Text { tab.texts(css(".news p")).join("") }
 
 pub fn headline(tab: BrowserTab) -> Text { tab.texts(css(".news h2")).join("") }
+
+pub fn pulls_left(tab: BrowserTab) -> List<Text> { tab.texts(css(".pulls")) }
+
+// How many hands each player's card has, and how many of those are faded.
+pub fn hands(tab: BrowserTab) -> List<(Int, Int)> {
+  [
+    (tab.count(css(".first .pulls svg")), tab.count(css(".first .spent svg"))),
+    (tab.count(css(".second .pulls svg")), tab.count(css(".second .spent svg"))),
+  ]
+}
 
 // Where a unit is drawn until the ball is turned.
 pub fn on_ball(name: Str) -> Spot {

@@ -1,25 +1,27 @@
 // A game that was played to its end. The shelf, a replay and a link hold nothing else.
 import ../rules/ball { Unit }
 import ../rules/game { Game }
-import ../rules/position { Position }
+import ../rules/position { opening }
 import ./setup { Setup }
 
 pub type Finished { pub readonly setup: Setup, pub readonly game: Game }
-  claim @game.now.is_complete()
+  claim @game.now.is_complete() and @game.pulls == @setup.pulls
   // Side doesn't count between friends, so it can't tell two of their games apart.
   claim @setup.opponent != :friend or @setup.seat == :first
 
 pub fn of(setup: Setup, moves: [Unit]) -> Finished? {
   // It takes every whole game, and never cuts one short or mends it.
-  claim (result is not none) == (Position {}.after_all(moves) is some(end) and end.is_complete())
+  claim (result is not none)
+    == (opening(setup.pulls).after_all(moves) is some(end) and end.is_complete())
   claim if result is some(it) {
     it.game.moves == moves
       and it.setup.papers == setup.papers
       and it.setup.opponent == setup.opponent
+      and it.setup.pulls == setup.pulls
       and (setup.opponent == :friend or it.setup.seat == setup.seat)
   }
 
-  played = Game(position.three_each, moves)
+  played = Game(setup.pulls, moves)
   if played.moves.size < moves.size or not played.now.is_complete() { return none }
   seat = if setup.opponent == :friend { :first } else { setup.seat }
   Finished { setup: Setup { ..setup, seat }, game: played }
@@ -28,11 +30,11 @@ pub fn of(setup: Setup, moves: [Unit]) -> Finished? {
 // The game as it stood after this many moves.
 pub fn Finished.up_to(self, move: Int) -> Game {
   require 0 <= move <= @game.moves.size
-  claim result.moves == @game.moves[..move]
+  claim result.moves == @game.moves[..move] and result.pulls == @setup.pulls
 
   earlier = Game(@game.pulls, @game.moves[..move])
   proof position.locks_outlast_any_moves(
-    position.opening(@game.pulls),
+    opening(@game.pulls),
     @game.moves,
     min(earlier.moves.size + 1, move),
   )

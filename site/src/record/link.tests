@@ -9,7 +9,7 @@ test "a link has the first paper, the opponent, the person's side and the moves"
 }
 
 test "any finished game's link opens that game" (chosen: Setup, choices: [u8; 42]) {
-  moves = examples.whole_game(choices)
+  moves = examples.whole_game(choices, pulls: chosen.pulls)
   played = finished.of(chosen, moves) else panic("unfinished")
   expect parse(write(played)) == played and played.game.moves == moves
 }
@@ -45,4 +45,25 @@ test "a link whose first three words aren't a setup is refused" {
     "",
   )
   expect parse(examples.link(seven_to_five, setup: words)) is none and parse(words) is none
+}
+
+test "a link gives both players' pulls before the moves, unless they're three each" {
+  (first, second, words) = each((0, 2, "-0-2"), (3, 0, "-3-0"), (0, 0, "-0-0"), (3, 3, ""))
+  chosen = Setup { opponent: :friend, pulls: Allowance { first, second } }
+  played = finished.of(chosen, units(seven_to_five)) else panic("unfinished")
+  expect write(played) == examples.link(seven_to_five, setup: "coral-friend-first{words}")
+  expect parse(write(played)) == played
+}
+
+test "a link with more pulls than its numbers allow is refused" {
+  // Coral pulls three times in this game, and Indigo once.
+  (first, second) = (each(0..=3), each(0..=2))
+  opened = parse(examples.link(examples.six_all, setup: "coral-friend-first-{first}-{second}"))
+  expect (opened is not none) == (first == 3 and second >= 1)
+}
+
+test "a link whose numbers aren't as the page writes them is refused" {
+  numbers = each("3-3", "4-0", "0-4", "1", "1-", "-1-1", "1-1-1", "01-1", "1-+1", "11", "1-one")
+  expect parse(examples.link(seven_to_five, setup: "coral-friend-first-{numbers}")) is none
+  expect parse("coral-friend-first-{numbers}") is none
 }

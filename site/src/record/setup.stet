@@ -1,9 +1,15 @@
 // What's chosen before a game begins.
 import json { Json }
 import ../paint/paper { Papers }
-import ../rules/position { Player }
+import ../rules/position { Allowance, Player, three_each }
 import ../search/opponent { Opponent }
 
 // `seat` is the side that the person takes against the computer.
-pub data Setup { papers: Papers = :sunset, opponent: Opponent = :boat, seat: Player = :first }
+pub data Setup {
+  papers: Papers = :sunset,
+  opponent: Opponent = :boat,
+  seat: Player = :first,
+  pulls: Allowance = three_each,
+}
+
 pub Setup is Json

@@ -15,7 +15,7 @@ live saved = storage.slot("game", Saved {})
 
 pub live has_started = @saved.value.setup is not none
 pub live setup = @saved.value.setup else Setup {}
-pub live current = Game(position.three_each, @saved.value.moves)
+pub live current = Game(@setup.pulls, @saved.value.moves)
 pub live now = @current.now
 pub live is_computers_turn = is_solo(@now.mover.rival()) and not @now.is_complete()
 

@@ -56,3 +56,14 @@ test "the game can be played when nothing can be saved" {
   driver.play(tab, "AB KL")
   expect (painted(tab, :coral), painted(tab, :indigo)) == ("AB", "KL")
 }
+
+test "a save with a pull that wasn't given is cut off there" {
+  tab = driver.resume_uneven(2, 0, "AB KL KL AB GH")
+  expect driver.report(tab) == "Coral pulled out KL."
+  expect driver.pulls_left(tab) == ["1 pull left", "0 pulls left"]
+  expect driver.hands(tab) == [(2, 1), (0, 0)]
+}
+
+test "a save with an impossible number of pulls leads to the welcome screen" {
+  expect driver.resume_uneven(each(-1, 4), 3, "AB").is_visible("Start folding")
+}

@@ -161,3 +161,24 @@ test "two tabs that each finish the game for the computer at once shelve it once
   wait(3s)
   expect look(tab) == ["Coral wins, 7 to 5", "42 moves"] and look(other) == entries(tab)
 }
+
+test "the same moves with other pulls are another game, whose replay and link have its own" {
+  set_time_limit(120s)
+  tab = driver.resume_uneven(3, 1, all_but_last(six_all))
+  shelve(tab, examples.link(six_all))
+  play(tab, "BK")
+  tab.click("New game")
+  tab.click("Start over")
+  tab.reload()
+  expect look(tab) == just_d + just_d
+  for (entry, setup, hands) in [
+    (css("li:first-of-type .open"), "coral-friend-first-3-1", [(3, 3), (1, 1)]),
+    (css("li:last-of-type .open"), "coral-friend-first", [(3, 3), (3, 1)]),
+  ] {
+    tab.click("Shelf")
+    tab.click(entry)
+    tab.click("Copy link")
+    expect tab.copied()?.cut('#').1 == examples.link(six_all, setup: setup)
+    expect driver.hands(tab) == hands
+  }
+}

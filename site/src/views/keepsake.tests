@@ -104,3 +104,21 @@ test "a refused link leads on to a new game, even on a first visit" {
   tab.reload()
   expect headline(tab) == "Your turn"
 }
+
+test "a link's cards, hints and count of moves go by its own pulls, and not the current game's" {
+  set_time_limit(120s)
+  moves =
+    "AC AB JL AD DH AF IL EJ BF DI KL DE JK GL FJ FK HI GK BC EF HL AE IJ BK CH GH BG CD CG EI"
+  tab = driver.resume_uneven(2, 3, "AB")
+  tab.visit("/#{examples.link(moves, setup: "coral-friend-first-1-0")}")
+  driver.go_to_move(tab, 1)
+  expect driver.hands(tab) == [(1, 0), (0, 0)]
+  expect tab.is_visible("There are 29 moves, but turn the ball and only 15 differ.")
+  driver.go_to_move(tab, 26)
+  tab.click("Hint")
+  wait(1s)
+  expect tab.texts(css(".suggestion, .verdict"))
+    == ["Try pulling out BK.", "With best play, Coral wins 7 to 5."]
+  tab.click("Back to your game")
+  expect driver.pulls_left(tab) == ["2 pulls left", "3 pulls left"]
+}

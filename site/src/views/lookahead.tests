@@ -136,6 +136,18 @@ test "on an empty ball turned copies are real, and a hint sees seven moves ahead
   expect said[4].replace(",", "").to_int() is some(copies) and copies > 0
 }
 
+test "a hint goes by the pulls that each player has" {
+  (first, second, suggested, foreseen) = each(
+    (0, 0, "Try BG.", "With best play, it’s a draw."),
+    (1, 0, "Try pulling out BK.", "With best play, Coral wins 7 to 5."),
+    (0, 1, "Try BG. CD, CG and EI are as good.", "With best play, Indigo wins 7 to 5."),
+  )
+  moves = "AC AB JL AD DH AF IL EJ BF DI KL DE JK GL FJ FK HI GK BC EF HL AE IJ BK CH GH"
+  tab = driver.resume_uneven(first, second, moves)
+  ask(tab)
+  expect tab.texts(css(".suggestion, .verdict")) == [suggested, foreseen]
+}
+
 test "a hint says when its move is a pull" {
   said = hint_after(
     "BC BF FJ GH GK GL AC DI IL KL CD IJ EI JK BF EJ HI CG AD "
