@@ -26,6 +26,8 @@ legend { margin-bottom: 0.4rem; padding: 0; font-size: 0.85rem; font-weight: 600
 
 .choice[aria-pressed="true"] { box-shadow: 0 0 0 2px var(--foreground) }
 
+.allowance { display: grid; grid-template-columns: repeat(auto-fit, minmax(12rem, 1fr)); gap: 1.1rem 1.5rem }
+
 .opponents .choice { flex-direction: column; gap: 0.15rem }
 .opponents :global(svg) { width: 1.6rem; height: 1.6rem; stroke-width: 1.5 }
 small { color: var(--soft-ink); font-size: 0.72rem; font-weight: 400 }

@@ -5,7 +5,7 @@ import ../paint/scene { Scene }
 import ../record/setup { Setup }
 import ../rules/ball
 import ../rules/game { Game }
-import ../rules/position { Player, three_each }
+import ../rules/position { Player, Pulls, most_pulls, three_each }
 import ../search/opponent { Opponent }
 import ../shape/space { Spot }
 import ../state/camera
@@ -70,6 +70,25 @@ view Choices(edit draft: Setup) {
       <Choice is_chosen={@draft.seat == seat} on.click={@draft.seat = seat}>
         <Swatch one={@draft.papers.of_player(seat)} other={@draft.papers.of_player(seat)}/>
         "Go {seat.name}"
+      </Choice>
+    }
+  </fieldset>
+  <div class="allowance">
+    <PullChoices paper={@draft.papers.first} pulls={edit @draft.pulls.first}/>
+    <PullChoices paper={@draft.papers.second} pulls={edit @draft.pulls.second}/>
+  </div>
+}
+
+view PullChoices(paper: Paper, edit pulls: Pulls) {
+  <fieldset>
+    <legend>"Pulls for {paper.title}"</legend>
+    for count in 0..=most_pulls {
+      <Choice
+        is_chosen={@pulls == count}
+        aria-label="{count.with_noun("pull", "pulls")} for {paper.title}"
+        on.click={@pulls = count}
+      >
+        "{count}"
       </Choice>
     }
   </fieldset>
