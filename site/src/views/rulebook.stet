@@ -4,11 +4,15 @@ import widgets/shortcuts
 import ../paint/scene { Scene }
 import ../rules/ball
 import ../rules/game { Game }
-import ../rules/position { most_pulls, three_each }
+import ../rules/position { Player, three_each }
 import ../state/camera
 import ../state/commands
 import ../state/shown
 import ./picture { Picture }
+
+fn given_to(player: Player) -> Text {
+  "{shown.name_of(player)} gets {shown.setup.pulls.of_player(player).with_noun("pull", "pulls")}"
+}
 
 pub view Rulebook(on.close) {
   <Dialog class="rulebook" aria-label="Rules" on.close={on.close()}>
@@ -22,7 +26,12 @@ pub view Rulebook(on.close) {
         "and lays a flap on two of its neighbors."
       </Rule>
       <Rule title="Or pull" moves="AB AD AE AB">
-        "Up to {most_pulls} times a game, you may pull out a rival’s loose, striped unit instead. "
+        if shown.setup.pulls == three_each {
+          "Up to 3 times a game, you may pull out a rival’s loose, striped unit instead. "
+        } else {
+          "In this game, {given_to(:first)} and {given_to(:second)}. "
+          "While you have one left, you may pull out a rival’s loose, striped unit instead. "
+        }
         "They can’t refill that slot on their next turn."
       </Rule>
       <Rule title="Two flaps lock" moves="AB AC BF">
@@ -45,7 +54,7 @@ pub view Rulebook(on.close) {
   </Dialog>
 }
 
-// Each example is about unit AB, so that one is outlined.
+// Each example is about unit AB, so that one is outlined. It has pulls, whatever this game has.
 view Rule(title: Str, moves: Str, children: view()) {
   live example = Scene {
     position: Game(three_each, ball.units_named(moves)).now,

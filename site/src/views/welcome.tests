@@ -70,6 +70,9 @@ test "the numbers stay with first and second, and a computer that's given none n
   wait(2s)
   expect tab.texts(css(".player h3, .pulls"))
     == ["{name} Amber", "0 pulls left", "You Teal", "2 pulls left"]
+  tab.click("Rules")
+  expect tab.has_text(css(".rules"), "Amber gets 0 pulls and Teal gets 2 pulls.")
+  tab.click("Close")
   for _ in 0..10 {
     slot = tab.texts(css("option")).first_where(it => it.ends_with("empty")) else panic("no slot")
     play(tab, slot[..2])
