@@ -91,6 +91,26 @@ pub proof fn a_game_ends_within_42_moves(game: Game) {
   position.play_stops_when_the_ball_is_complete(game.now)
 }
 
+// The computer's moves go through a Game too, so this holds whoever is playing.
+pub proof fn nobody_pulls_more_than_they_were_given(game: Game, player: Player) {
+  given = if player == :first { game.pulls.first } else { game.pulls.second }
+  made = pulls_made(opening(game.pulls), game.moves, player)
+  claim made <= given
+
+  // Nor are they kept from any: what they have left is all the rest.
+  claim game.now.pulls_left(player) == given - made
+
+  each_pull_is_paid_for(opening(game.pulls), game.moves, player)
+}
+
+// Before there was a choice, every game began from this position. Nothing but the position goes
+// into a ruling, a move or a search.
+pub proof fn three_each_opens_as_it_always_did(unit: Unit) {
+  start = opening(position.three_each)
+  claim start.slots[unit] == :open and start.mover == :first
+  claim start.first_pulls == 3 and start.second_pulls == 3
+}
+
 // The page works each position out afresh from the saved moves. So this compares any game with any
 // other that begins with the same pulls and moves.
 pub proof fn locks_and_seals_are_for_good(game: Game, later: Game, point: Point) {
@@ -123,6 +143,25 @@ proof fn players_take_turns(pulls: Allowance, moves: [Unit]) {
   claim if opening(pulls).after_all(moves) is some(end) { end.mover == mover_at(moves.size) }
 
   if moves.size > 0 { players_take_turns(pulls, moves[..moves.size - 1]) }
+}
+
+// How many of this player's moves took a unit out. It looks at the ball, and not at the pulls left.
+pub spec fn pulls_made(start: Position, moves: [Unit], player: Player) -> Int {
+  last = moves.last() else return 0
+  earlier = moves[..moves.size - 1]
+  is_pull =
+    start.after_all(earlier) is some(at) and at.mover == player and at.slots[last].is_filled()
+  pulls_made(start, earlier, player) + Int(is_pull)
+}
+
+proof fn each_pull_is_paid_for(start: Position, moves: [Unit], player: Player) {
+  claim if start.after_all(moves) is some(end) {
+    end.pulls_left(player) == start.pulls_left(player) - pulls_made(start, moves, player)
+  }
+
+  if moves.size > 0 {
+    each_pull_is_paid_for(start, moves[..moves.size - 1], player)
+  }
 }
 
 // Whoever made the latest of the moves that name this unit.
