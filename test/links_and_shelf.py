@@ -9,6 +9,7 @@ from support import chromium
 MOVES = "AB AE AC AF AD BF BC BK BG CH CG CD DE DH DI GH EF EI EJ GL FJ HI FK JL GK IJ IL JK HL KL".split()
 LINK = "amber-crane-second-" + "-".join(MOVES)
 FINISHED = json.dumps({"setup": {"opponent": "friend"}, "moves": list(range(30))})
+PULLS = ["", "0-2-", "3-1-"]
 LONG_SHELF = 10_000
 
 
@@ -65,10 +66,11 @@ def waking_tab(tab, page):
 
 
 def long_shelf(tab, page):
-    # Any order of the thirty inserts is a game. These are all newer than the one that was kept.
+    # Any order of the thirty inserts is a game, whatever the pulls. These are all newer than the one
+    # that was kept.
     shuffle, now = random.Random(1), int(time.time() * 1000)
     store_unheard(tab, {
-        "coral-friend-first-" + "-".join(shuffle.sample(MOVES, 30)): {"kept": now + place}
+        "coral-friend-first-" + PULLS[place % 3] + "-".join(shuffle.sample(MOVES, 30)): {"kept": now + place}
         for place in range(1, LONG_SHELF)
     })
     start = time.time()
