@@ -54,6 +54,7 @@ starts, and last through Undo and a reload.
 
 A player's card has a hand for each pull that they began with, and fades the spent ones. Rules gives
 both numbers unless they're three each. In a replay, the cards, hints and Rules go by that game's.
+A tab that still has an older page open takes every game for three each, and saves it so. Reload it.
 
 These always hold:
 
@@ -122,14 +123,19 @@ Playing:
 
 - The moves that are allowed are just the ones above, and the list of moves has each of them once.
   Each puts in or takes out one unit and passes the turn, and only a pull costs a pull or bars a slot.
+- **Nobody pulls more often than they were given,** in any game, whoever makes its moves. What a player
+  has left is what they began with, less the units that they took out. That a game gets the numbers
+  that were chosen on the welcome screen, and keeps them through Undo and a reload, is only tested.
+- A game with three each opens in the position that every game used to. That its hints are still the
+  same is only tested.
 - A unit locks when both its holders are in, and no sooner. They're the next units counterclockwise
   round its two points.
 - A point is claimed by whoever has three of its units, and a score is the number of such points. A
   point is sealed, which its gold rim shows, when three alike are locked. It then never changes hands.
-- A game is what its moves lead to from an empty ball, and a saved one is cut off at its first
-  forbidden move. Taking back a player's move leaves just the moves before their latest one.
-- There's a move until the ball is complete, which takes at most 42. Then every unit is locked, each
-  player has fifteen, every point is claimed, and the higher score wins.
+- A game is what its moves lead to from an empty ball and its starting pulls, and a saved one is cut off
+  at its first forbidden move. Taking back a player's move leaves just the moves before their latest one.
+- Whatever the pulls, there's a move until the ball is complete, which takes at most 42. Then every unit
+  is locked, each player has fifteen, every point is claimed, and the higher score wins.
 - The order of assembly has every unit once, and makes each tuck once, as the later of its units
   goes in. On a finished ball, each unit belongs to whoever last played in its slot.
 
@@ -144,10 +150,11 @@ The search:
 
 Links and the shelf:
 
-- **Every finished game's link reads back as exactly that game.** A link is read as a game only if its
-  words spell all of that game and nothing more, though between friends it may name either side.
-- **No link or shelf entry holds a forbidden move,** or stops before the ball is full. A replay's
-  position is just what that many of the game's moves lead to.
+- **Every finished game's link reads back as exactly that game,** with its starting pulls. A link is read
+  as a game only if its words spell all of that game and nothing more, though between friends it may
+  name either side. A game with three each has no numbers in its link.
+- **No link or shelf entry holds a forbidden move,** such as a pull too many for its own numbers, or stops
+  before the ball is full. A replay's position is just what that many of the game's moves lead to.
 - Of the entries that the browser hands over, the shelf lists each game that's kept and no other, from
   the highest place down. A game that's kept again keeps its place. A new one gets a higher place than
   the rest, whatever the clock says, unless a damaged entry has the highest number there is.
@@ -160,10 +167,11 @@ Links and the shelf:
   page. Each arrow leads the way that it points. These rest on sines and cosines.
 - The sixty turns move the ball that's drawn rigidly, and the flaps that are drawn are those that lock.
 - How deep the search gets within its budget, beyond two moves, and that each opponent outscores the
-  one below it. Before the end, an estimate is only a guess.
+  one below it, with three pulls each. Before the end, an estimate is only a guess.
 - Where no two positions that can still arise are turns of each other, a hint counts no turned copies.
 - All that the page shows and does, including the words of a hint, the diagram's steps, gold rims and
   colors read back from its canvases, interrupted gestures, damaged saves and two tabs at once.
+- That an older page's saved game opens with three pulls each.
 - That a tap, click or key plays the move that was meant, and no other.
 - That a finished game gets stored, and stays until it's removed, with two tabs, full or refused storage
   and damaged entries. A shelf of 10,000 games opens in about a second.
@@ -179,7 +187,7 @@ The five pictures of folding a unit were worked out from its geometry, and not t
 |-|-|
 | rules/ | The ball, the moves, the sixty turns and the order of assembly. Start here. |
 | search/ | Alpha-beta search, which files a position's turned copies as one. It runs as Wasm, in a worker. |
-| record/ | A finished game, its link, and the order of the shelf. |
+| record/ | What's chosen before a game, a finished game, its link, and the order of the shelf. |
 | shape/ | The geometry of the ball and of the flat map. |
 | paint/ | Painting a scene on a 2D canvas. |
 | state/ | The saved game, the shelf, the camera, and what the person is looking at. shown.stet says whose game is on the screen. |
