@@ -100,41 +100,41 @@ These always hold:
 
 ## What's proved
 
-The proofs are about the rules, the search, the tables of the ball, links and the shelf's list. None
-says what a view draws. Where a table never changes, the build tries every case, and the claim rests on
-that.
+The proofs are about the rules, the search, the ball's layout, links and the shelf's list. They stop
+short of the page: what it draws and says, what a press does, and what's stored in the browser are only
+tested. Facts about the ball's fixed layout are checked by trying every case when the page is built.
 
 The brief's rules:
 
 - **Each unit belongs to exactly two points,** and each point has five units.
 - **A locked unit is never removed,** loosened or recolored, by any run of moves. Undo isn't a move:
   it goes back to an earlier position. The compiler checks that only a move, Undo or a new game
-  writes the saved game. That each of those saves the right moves is only tested.
+  writes the saved game. That those happen only when they should, and save the right moves, is only
+  tested.
 - **Positions that differ only by turning the ball get the same evaluation,** with the same score,
-  depth and counts. The sixty turns all differ, and are just the ways to move the points that keep
-  each one's neighbors in the same order, so none is a mirror image and none is missing. What's
-  allowed, what a move does and both scores all turn with the ball.
+  depth and counts. That covers all sixty ways to turn the ball, and no mirror image. Turning it
+  doesn't change what's allowed, what a move does or either score.
 - **Units on the far side can always be reached.** However the ball is held, the four arrow keys
   lead to the four units that touch this one, and five presses at most lead from any unit to any
-  other. Each of the thirty is picked at its own middle on the flat map, and is found by its name,
-  as the inspector's list does it. That the ball then turns to show the unit is only tested.
+  other. Each of the thirty can also be picked at its middle on the flat map, or by its name. That
+  the ball then turns to show the unit is only tested.
 
 Playing:
 
-- The moves that are allowed are just the ones above, and the list of moves has each of them once.
+- The moves that are allowed are just those in "How to play", and each is counted once.
   Each puts in or takes out one unit and passes the turn, and only a pull costs a pull or bars a slot.
 - **Nobody pulls more often than they were given,** in any game, whoever makes its moves. What a player
   has left is what they began with, less the units that they took out. That a game gets the numbers
   that were chosen on the welcome screen, and keeps them through Undo and a reload, is only tested.
 - A game with three each opens in the position that every game used to. That its hints are still the
   same is only tested.
-- A unit locks when both its holders are in, and no sooner. They're the next units counterclockwise
-  round its two points.
+- A unit locks when both of the neighbors that tuck into it are in, and no sooner. They're the next
+  units counterclockwise round its two points.
 - A point is claimed by whoever has three of its units, and a score is the number of such points. A
   point is sealed, which its gold rim shows, when three alike are locked. It then never changes hands.
 - A game is what its moves lead to from an empty ball and its starting pulls, and a saved one is cut off
   at its first forbidden move. Taking back a player's move leaves just the moves before their latest one.
-- Whatever the pulls, there's a move until the ball is complete, which takes at most 42. Then every unit
+- Whatever the pulls, nobody is ever stuck, and the ball is complete within 42 moves. Then every unit
   is locked, each player has fifteen, every point is claimed, and the higher score wins.
 - The order of assembly has every unit once, and makes each tuck once, as the later of its units
   goes in. On a finished ball, each unit belongs to whoever last played in its slot.
@@ -143,8 +143,8 @@ The search:
 
 - It gives the same score and good moves as a plain search of the same depth, with no pruning,
   memory or turning. It suggests only moves that are allowed, and at least one in any unfinished game.
-- When it calls itself exact, which is when a hint says "With best play", its score is the true
-  final lead, and a hint's moves are just those that keep it.
+- When a hint says "With best play", the search has looked to the end of the game. Its result is then
+  the true one, and its moves are just those that lead to it.
 - It always ends. That it never panics isn't proved, so these claims, and the one about turning, are
   about the searches that return.
 
@@ -153,13 +153,14 @@ Links and the shelf:
 - **Every finished game's link reads back as exactly that game,** with its starting pulls. A link is read
   as a game only if its words spell all of that game and nothing more, though between friends it may
   name either side. A game with three each has no numbers in its link.
-- **No link or shelf entry holds a forbidden move,** such as a pull too many for its own numbers, or stops
-  before the ball is full. A replay's position is just what that many of the game's moves lead to.
-- Of the entries that the browser hands over, the shelf lists each game that's kept and no other, from
-  the highest place down. A game that's kept again keeps its place. A new one gets a higher place than
-  the rest, whatever the clock says, unless a damaged entry has the highest number there is.
-- The compiler checks that opening a link stores nothing, and that only the function that asks first
-  calls the shelf's `remove`. That it waits for a yes is only tested.
+- **No link or shelf entry opens if it has a forbidden move,** such as a pull too many for its own
+  numbers, or if it stops before the ball is full. Each position in a replay is just what the game's
+  moves up to there lead to.
+- Of the entries that it can read, the shelf lists every game that's kept and no other, newest first.
+  A game that's already on the shelf stays in its place if it's kept again. Any other goes to the front,
+  whatever the clock says, though a damaged entry could stay ahead of it.
+- The compiler checks that reading a link and switching to its replay stores nothing. That the replay
+  then stores nothing until you press Keep is only tested.
 
 ## What's only tested
 
@@ -173,8 +174,8 @@ Links and the shelf:
   colors read back from its canvases, interrupted gestures, damaged saves and two tabs at once.
 - That an older page's saved game opens with three pulls each.
 - That a tap, click or key plays the move that was meant, and no other.
-- That a finished game gets stored, and stays until it's removed, with two tabs, full or refused storage
-  and damaged entries. A shelf of 10,000 games opens in about a second.
+- That a finished game gets stored, and stays until you press Remove and agree, with two tabs, full or
+  refused storage and damaged entries. A shelf of 10,000 games opens in about a second.
 - That nothing in a replay plays or undoes a move in your own game, and that a hint stays with its position.
 - Getting a link into the clipboard, and out of the address.
 - That each picture is painted again if the browser wipes it.
