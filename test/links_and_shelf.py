@@ -13,17 +13,12 @@ PULLS = ["", "0-2-", "3-1-"]
 LONG_SHELF = 10_000
 
 
-def visit(tab, address, text):
-    tab.call("Page.navigate", url=address)
-    tab.wait_for(text)
-
-
 def links(tab, page):
-    visit(tab, page, "Start folding")
-    visit(tab, f"{page}#{LINK}", "Move 30 of 30")
+    tab.visit(page, "Start folding")
+    tab.visit(f"{page}#{LINK}", "Move 30 of 30")
     tab.click("See how to fold it")
     tab.wait_for("Fold this ball")
-    visit(tab, f"{page}#{LINK}", "Move 30 of 30")
+    tab.visit(f"{page}#{LINK}", "Move 30 of 30")
 
     tab.run("navigator.clipboard.writeText = () => Promise.reject(); document.execCommand = () => false")
     tab.click("Copy link")
@@ -59,7 +54,7 @@ def waking_tab(tab, page):
       .contentWindow.localStorage.game = {json.dumps(FINISHED)}""")
     tab.wait_for("Back to your game")
     time.sleep(1)
-    visit(tab, page + "&awake", "The ball is finished")
+    tab.visit(page + "&awake", "The ball is finished")
     tab.click("Shelf")
     tab.wait_for("newest first")
     assert tab.run("document.querySelectorAll('.entry').length") == 1
@@ -74,7 +69,7 @@ def long_shelf(tab, page):
         for place in range(1, LONG_SHELF)
     })
     start = time.time()
-    visit(tab, page + "&again", "The ball is finished")
+    tab.visit(page + "&again", "The ball is finished")
     tab.click("Shelf")
     tab.wait_for(f"{LONG_SHELF:,} finished balls")
     print(f"a shelf of {LONG_SHELF:,} showed in {time.time() - start:.1f} s")
@@ -88,7 +83,7 @@ def long_shelf(tab, page):
 def no_database(tab, page):
     refuse = "indexedDB.open = () => { throw new DOMException('refused', 'SecurityError') }"
     tab.call("Page.addScriptToEvaluateOnNewDocument", source=refuse)
-    visit(tab, page, "The ball is finished")
+    tab.visit(page, "The ball is finished")
     tab.wait_for("couldn’t store your shelf")
     tab.click("Shelf")
     tab.wait_for("won’t let the page read your shelf")
