@@ -1,4 +1,4 @@
-import test_tabs { css, open_blank_tab, open_tab }
+import test_tabs { BrowserTab, css, open_blank_tab, open_tab, wait }
 import ../driver { headline, open_game, painted }
 
 with test_tabs
@@ -66,4 +66,62 @@ test "a save with a pull that wasn't given is cut off there" {
 
 test "a save with an impossible number of pulls leads to the welcome screen" {
   expect driver.resume_uneven(each(-1, 4), 3, "AB").is_visible("Start folding")
+}
+
+// A killed browser keeps its files, but its texts go back to when it last wrote them to disk.
+type Texts = Map<Text, Text?>
+
+fn texts_of(tab: BrowserTab) -> Texts {
+  Map.of(tab.stored_keys(:local), key => (key, tab.stored(:local, key)))
+}
+
+fn crash(tab: BrowserTab, on_disk: Texts) {
+  wait(2s)
+  for key in tab.stored_keys(:local) { tab.store(:local, key, none, is_heard: false) }
+  for key, text in on_disk { tab.store(:local, key, text, is_heard: false) }
+  tab.reload()
+  wait(100ms)
+}
+
+// Whose turn it is, the last move, the pulls and every slot.
+fn game_in(tab: BrowserTab) -> List<Text> { tab.texts(css(".news, .pulls, option")) }
+
+type Deed = insert | undo | new_game | older_page_saves | texts_reach_disk | crash
+
+fn insert(tab: BrowserTab) {
+  empty = tab.texts(css("option")).first_where(it => it.ends_with("empty")) else panic("no slot")
+  tab.type("Unit to inspect", empty)
+  tab.click("Insert {empty[..2]}")
+}
+
+test "whatever was done, and however little had reached the disk, a crash changes nothing" (
+  deeds: [Deed; 8],
+) {
+  set_time_limit(120s)
+  tab = driver.resume_game("AB KL")
+  tab.set_reduced_motion(true)
+  var on_disk = texts_of(tab)
+  for turn, deed in deeds.list() + [Deed.crash] {
+    match deed {
+      :insert => insert(tab)
+      :undo => tab.press("u")
+      :new_game => {
+        tab.click("New game")
+        tab.click(css(".allowance fieldset:first-child button", text: "{turn % 4}"))
+        tab.click(css("form .primary"))
+      }
+      :older_page_saves => {
+        tab.store(:local, "game", driver.saved_game("GH AC DE"[..turn % 3 * 3 + 2]))
+        expect driver.report(tab).ends_with(["GH.", "AC.", "DE."][turn % 3])
+      }
+      :texts_reach_disk => on_disk = texts_of(tab)
+      :crash => {
+        shown = game_in(tab)
+        crash(tab, on_disk)
+        expect game_in(tab) == shown
+      }
+    }
+
+    wait(600ms)
+  }
 }
