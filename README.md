@@ -20,7 +20,7 @@ It's written in Stet, whose pages are experimental. It has been tried only in Ch
 
 Drag the ball to turn it, and click a unit on the ball or on the flat map to play it. With a finger,
 tap once to inspect and again to play. With a keyboard, Tab to the ball and use the arrows and Enter.
-T turns the ball over, U undoes and H gives a hint. The game is kept in your browser. On a phone
+T turns the ball over, U undoes and H gives a hint. On a phone
 held sideways, the ball, whose turn it is and both scores show together, in a window as small as
 568 by 320. Scroll down for the rest.
 
@@ -44,6 +44,17 @@ A hint's **Turned copies skipped** counts the times that the search skipped a po
 already weighed a turned copy: a different position on the ball, held still, that a turn makes the
 same. A position that's reached again by other moves is skipped too, but isn't counted. Copies among
 your own next moves aren't in the figure, since the panel's first line gives those.
+
+## Crashes and other windows
+
+The game is kept in your browser, and every window shows the same one. Any move, Undo or new game from
+**two seconds or more before a crash** is there afterwards, with the game's choices and pulls.
+
+- A spare copy of the game goes to the disk after each change. The page reads it as it opens, and until
+  then shows neither your game nor the welcome screen. If that takes long, it says that it's looking.
+- If the browser won't store the spare, you can still play, and the page says that a crash could lose
+  the latest moves.
+- A game that an older page saved still opens, and has a spare from then on.
 
 ## Evening up a game
 

@@ -36,6 +36,10 @@ canvas { display: block; width: 100%; height: auto }
   text-align: center;
 }
 
+/* The wait is usually too short to be worth a word. */
+.opening { padding: 4rem 0; color: var(--soft-ink); text-align: center; animation: unseen 0.4s }
+@keyframes unseen { from, to { opacity: 0 } }
+
 .masthead { display: flex; align-items: center; gap: 0.5rem; min-height: 4.25rem }
 .masthead h1 { margin-right: auto; font-size: clamp(1.15rem, 4vw, 1.7rem) }
 

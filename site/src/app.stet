@@ -10,6 +10,7 @@ import ./state/attention
 import ./state/camera
 import ./state/commands
 import ./state/replaying
+import ./state/saving
 import ./state/session
 import ./state/shelf
 import ./state/shown
@@ -23,13 +24,15 @@ import ./views/welcome { Welcome }
 
 const config = site.Config { base: "./", wasm: ["site/src/search/search"] }
 
-// Nothing but a move, Undo or a new game writes the saved game, so nothing else can undo a lock.
-// The game is stored as a text, and only the shelf as files.
+// Nothing but a move, Undo or a new game changes the saved game, so nothing else can undo a lock.
+// Catching up only stores again a game that one of those saved, here or on an older page.
+// The game is stored as a text, and only its spare and the shelf as files.
 claim never uses Storage.set except [
   session.play,
   session.play_for_computer,
   session.undo,
   session.start,
+  saving.catch_up,
   Storage.set_file,
 ]
 
@@ -39,13 +42,14 @@ claim never uses session.play except [shown.play]
 // Nothing removes a ball but the function that asks first.
 claim never uses shelf.remove except [gallery.ask_to_remove]
 
-type Screen = welcome | play | diagram | shelf | replay | replay_diagram | refusal
+type Screen = opening | welcome | play | diagram | shelf | replay | replay_diagram | refusal
 
 var listener = shortcuts.Listener()
 var shows_rules = false
 var chosen_screen = Screen.play
 
 live screen = match @chosen_screen {
+  :welcome | :play | :diagram if saving.is_loading => Screen.opening
   :play | :diagram if not session.has_started => Screen.welcome
   :diagram if not session.now.is_complete() => Screen.play
   else => @chosen_screen
@@ -127,13 +131,10 @@ view Page() {
     style.--first={shown.papers.first.css}
     style.--second={shown.papers.second.css}
   >
-    if shelf.has_failed {
-      <p class="unsaved" role="alert">
-        "This browser couldn’t store your shelf. Its latest changes will be lost when you leave."
-      </p>
-    }
+    if shelf.has_failed or saving.has_no_spare { <Unsaved/> }
     if @screen != :welcome { <Masthead/> }
     match @screen {
+      :opening => <main class="opening" role="status">"Looking for your game…"</main>
       :welcome => <Welcome
         on.start={start(value)}
         on.resume={show(:play)}
@@ -150,6 +151,17 @@ view Page() {
     }
     if @shows_rules { <Rulebook on.close={@shows_rules = false}/> }
   </div>
+}
+
+view Unsaved() {
+  <p class="unsaved" role="alert">
+    if shelf.has_failed {
+      "This browser couldn’t store your shelf. Its latest changes will be lost when you leave. "
+    }
+    if saving.has_no_spare {
+      "Your game has no spare copy, so a crash could lose its latest moves."
+    }
+  </p>
 }
 
 view Masthead() {

@@ -1,18 +1,21 @@
 // Plays each new move out over half a second.
 import ../paint/scene { Flight }
+import ../rules/game { Game }
 import ./camera
+import ./saving
 import ./shown
 
 pub var flight: Flight? = none
 
-var last_seen = shown.game
+var last_seen: Game? = none
 
 const flight_ms = 500.0
 
 task follow_moves {
+  run while not saving.is_loading
   restart on shown.game
 
-  before = replace(edit @last_seen, shown.game)
+  before = replace(edit @last_seen, shown.game) else return
   @flight = none
   unit = shown.game.moves.last() else return
 

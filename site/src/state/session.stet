@@ -1,21 +1,15 @@
 // The game that's being played. It's kept in the browser, and is the same in every tab.
-import json { Json }
-import storage
 import ../record/finished
 import ../record/setup { Setup }
 import ../rules/ball { Unit }
 import ../rules/game { Game }
 import ../rules/position { Player }
+import ./saving
 import ./shelf
 
-data Saved { setup: Setup? = none, moves: List<Unit> = [] }
-Saved is Json
-
-live saved = storage.slot("game", Saved {})
-
-pub live has_started = @saved.value.setup is not none
-pub live setup = @saved.value.setup else Setup {}
-pub live current = Game(@setup.pulls, @saved.value.moves)
+pub live has_started = saving.newest.setup is not none
+pub live setup = saving.newest.setup else Setup {}
+pub live current = Game(@setup.pulls, saving.newest.moves)
 pub live now = @current.now
 pub live is_computers_turn = is_solo(@now.mover.rival()) and not @now.is_complete()
 
@@ -31,18 +25,18 @@ task shelve_what_is_found {
 // Whether this player is a person who's facing the computer.
 pub fn is_solo(player: Player) -> Bool { @setup.opponent != :friend and player == @setup.seat }
 
-pub fn start(chosen: Setup) { @saved.set(Saved { setup: chosen }) }
+pub fn start(chosen: Setup) {
+  saving.catch_up()
+  saving.save(chosen, [])
+}
 
 // If another tab has just changed the game, its change stands.
 fn save_moves(moves: List<Unit>) {
-  seen = @saved.value
-  is_made = @saved.change(latest => {
-    if latest != seen { return false }
-    latest.moves = copy moves
-    true
-  })
-
-  if is_made and @result is some(played) { shelf.keep(played) }
+  seen = saving.newest
+  saving.catch_up()
+  if saving.newest != seen { return }
+  saving.save(seen.setup, moves)
+  if @result is some(played) { shelf.keep(played) }
 }
 
 pub fn can_play(unit: Unit) -> Bool { not @is_computers_turn and @now.allows(unit) }

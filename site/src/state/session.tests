@@ -1,3 +1,5 @@
+import json
+import random
 import test_tabs { BrowserTab, css, open_blank_tab, open_tab, wait }
 import ../driver { headline, open_game, painted }
 
@@ -94,14 +96,14 @@ fn insert(tab: BrowserTab) {
   tab.click("Insert {empty[..2]}")
 }
 
-test "whatever was done, and however little had reached the disk, a crash changes nothing" (
-  deeds: [Deed; 8],
-) {
-  set_time_limit(120s)
+test "whatever was done, and however little had reached the disk, a crash changes nothing" {
+  set_time_limit(180s)
+  var rng = random.new(each(0..5))
+  deeds = List.filled_by(40, _ => Deed.all[rng.below(Deed.all.size)])
   tab = driver.resume_game("AB KL")
   tab.set_reduced_motion(true)
   var on_disk = texts_of(tab)
-  for turn, deed in deeds.list() + [Deed.crash] {
+  for turn, deed in deeds + [Deed.crash] {
     match deed {
       :insert => insert(tab)
       :undo => tab.press("u")
@@ -124,4 +126,41 @@ test "whatever was done, and however little had reached the disk, a crash change
 
     wait(600ms)
   }
+}
+
+test "a damaged slot or spare costs nothing while the other is whole" {
+  set_time_limit(120s)
+  tab = driver.resume_game("AB")
+  insert(tab)
+  damage = each(`{"moves": [30]}`, json.fill(`{"moves": [], "stamp": ?}`, Int.max_value()))
+  if each(true, false) {
+    tab.store(:local, "game", damage, is_heard: false)
+  } else {
+    stamp = tab.stored(:local, "game-stamp") else panic("no stamp")
+    expect tab.stored_file("game/{stamp}") is not none
+    tab.store_file("game/{stamp}", damage.bytes)
+  }
+
+  tab.reload()
+  expect driver.report(tab) == "Indigo inserted AC."
+  insert(tab)
+  crash(tab, Map())
+  expect driver.report(tab) == "Coral inserted AD."
+}
+
+test "only the latest spare is kept, and the page says when there's none" {
+  tab = driver.resume_game("AB")
+  first = "game/{tab.stored(:local, "game-stamp") else panic("no stamp")}"
+  tab.set_storage_full(true)
+  insert(tab)
+  expect tab.has_text(css(".unsaved"), "a crash could lose") and tab.stored_file(first) is not none
+  tab.set_storage_full(false)
+  insert(tab)
+  expect tab.count(css(".unsaved")) == 0 and tab.stored_file(first) is none
+}
+
+test "a game that comes back isn't played out as a move" {
+  tab = driver.resume_game("AB")
+  tab.reload()
+  expect driver.look_at(tab, driver.the_ball, driver.on_ball("AB")) == :coral
 }

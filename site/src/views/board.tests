@@ -108,7 +108,6 @@ test "no button that uncovers the game plays a move when it's pressed twice" {
   )
   is_finger = each(false, true)
   tab = resume_game("AB KL")
-  saved = tab.stored(:local, "game")
   tab.resize(width, height)
 
   // Press it once, to see where it is and what it leads to.
@@ -120,7 +119,7 @@ test "no button that uncovers the game plays a move when it's pressed twice" {
   tab.click(button)
   wait(1s)
   expected = driver.report(tab)
-  tab.store(:local, "game", saved)
+  tab.store(:local, "game", driver.saved_game("AB KL"))
 
   // After one tap on that slot, a stray one would be its second.
   if is_finger { press_at(tab, x, y, is_finger) }
