@@ -48,6 +48,23 @@ fn open_saved(saved: Str, browser: Str) -> BrowserTab {
   tab
 }
 
+// All that the browser has in localStorage.
+pub type Texts = Map<Text, Text?>
+
+pub fn texts_of(tab: BrowserTab) -> Texts {
+  Map.of(tab.stored_keys(:local), key => (key, tab.stored(:local, key)))
+}
+
+// Whose turn it is, the last move, the pulls and every slot.
+pub fn game_in(tab: BrowserTab) -> List<Text> { tab.texts(css(".news, .pulls, option")) }
+
+// Plays in the first empty slot.
+pub fn insert(tab: BrowserTab) {
+  empty = tab.texts(css("option")).first_where(it => it.ends_with("empty")) else panic("no slot")
+  tab.type("Unit to inspect", empty)
+  tab.click("Insert {empty[..2]}")
+}
+
 // Puts a game on the shelf, as another tab would.
 pub fn shelve(tab: BrowserTab, link: Str, place: Int = 1) {
   tab.store_file("shelf/{link}", json.encode(Entry.kept(place)).bytes)

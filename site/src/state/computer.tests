@@ -1,5 +1,7 @@
-import test_tabs { css, open_tab, wait }
-import ../driver { click_at, headline, on_ball, open_game, painted, the_ball }
+import test_tabs { BrowserTab, css, open_blank_tab, open_tab, wait }
+import ../driver {
+  Texts, click_at, game_in, headline, insert, on_ball, open_game, painted, texts_of, the_ball,
+}
 import ../rules/examples
 
 with test_tabs
@@ -65,4 +67,91 @@ test "a whole game can be played against the computer" {
 
   expect headline(tab).starts_with("Crane wins, ")
   expect painted(tab, :coral).words().list().size == 15 and painted(tab, :blank) == ""
+}
+
+fn deliver(texts: Texts, to: BrowserTab) {
+  for key, text in texts { to.store(:local, key, text) }
+}
+
+fn start_again(tab: BrowserTab) {
+  tab.click("New game")
+  tab.click(css("form .primary"))
+}
+
+// The second browser stands for a window that hears of the person's deeds, but is too slow to hear
+// of the other's answer.
+test "two windows that each answer before hearing the other make the same move" {
+  set_time_limit(180s)
+  tab = open_tab("/")
+  tab.set_reduced_motion(true)
+  tab.click(each("Boat gentle", "Crane steady", "Dragon fierce"))
+  tab.click("Go second")
+  tab.click("Start folding")
+  other = open_blank_tab(browser: "slow to hear")
+  other.set_reduced_motion(true)
+  other.visit("/")
+  deliver(texts_of(tab), other)
+
+  // The new game looks just like the one that the other window is already answering.
+  wait(800ms)
+  start_again(tab)
+  for turn in 0..4 {
+    deliver(texts_of(tab), other)
+    wait(2s)
+    expect headline(tab) == "Your turn" and game_in(other) == game_in(tab)
+    if turn == 2 { tab.click("Undo") }
+    insert(tab)
+  }
+}
+
+test "no save that arrives late takes back what has been shown since" {
+  set_time_limit(180s)
+  tab = open_game(against: "Boat gentle")
+  tab.set_reduced_motion(true)
+  var earlier = List<Texts>()
+  for deed in ["insert", "wait", "insert", "wait", "undo", "insert", "undo", "start", "insert"] {
+    earlier.push(texts_of(tab))
+    match deed {
+      "insert" => insert(tab)
+      "wait" => wait(2s)
+      "undo" => tab.click("Undo")
+      else => start_again(tab)
+    }
+
+    (shown, stored) = (game_in(tab), tab.stored(:local, "game"))
+    for late in earlier {
+      deliver(late, tab)
+      expect game_in(tab) == shown and tab.stored(:local, "game") == stored
+    }
+  }
+}
+
+test "an answer that a slow window makes after an Undo or a new game doesn't bring its game back" {
+  tab = open_game(against: "Boat gentle")
+  insert(tab)
+  other = open_tab("/", browser: "slow to hear")
+  deliver(texts_of(tab), other)
+  if each(true, false) { tab.click("Undo") } else { start_again(tab) }
+  wait(2s)
+  expect driver.report(other).starts_with("Boat ")
+  deliver(texts_of(other), tab)
+  expect headline(tab) == "Your turn" and tab.is_disabled("Undo")
+}
+
+test "the computer varies among its good moves, from game to game and after an Undo" {
+  set_time_limit(120s)
+  is_new_game = each(true, false)
+  tab = open_tab("/")
+  tab.set_reduced_motion(true)
+  if is_new_game { tab.click("Go second") }
+  tab.click("Start folding")
+  var answers = Set<Text>()
+  for _ in 0..10 {
+    if not is_new_game { insert(tab) }
+    wait(2s)
+    _ = answers.add(driver.report(tab))
+    if is_new_game { start_again(tab) } else { tab.click("Undo") }
+  }
+
+  expect answers.size >= 4 and answers.all(answer => answer.starts_with("Boat "))
 }

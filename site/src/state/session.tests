@@ -1,7 +1,7 @@
 import json
 import random
 import test_tabs { BrowserTab, css, open_blank_tab, open_tab, wait }
-import ../driver { headline, open_game, painted }
+import ../driver { Texts, game_in, headline, insert, open_game, painted, texts_of }
 
 with test_tabs
 
@@ -71,12 +71,6 @@ test "a save with an impossible number of pulls leads to the welcome screen" {
 }
 
 // A killed browser keeps its files, but its texts go back to when it last wrote them to disk.
-type Texts = Map<Text, Text?>
-
-fn texts_of(tab: BrowserTab) -> Texts {
-  Map.of(tab.stored_keys(:local), key => (key, tab.stored(:local, key)))
-}
-
 fn crash(tab: BrowserTab, on_disk: Texts) {
   wait(2s)
   for key in tab.stored_keys(:local) { tab.store(:local, key, none, is_heard: false) }
@@ -85,16 +79,7 @@ fn crash(tab: BrowserTab, on_disk: Texts) {
   wait(100ms)
 }
 
-// Whose turn it is, the last move, the pulls and every slot.
-fn game_in(tab: BrowserTab) -> List<Text> { tab.texts(css(".news, .pulls, option")) }
-
 type Deed = insert | undo | new_game | older_page_saves | texts_reach_disk | crash
-
-fn insert(tab: BrowserTab) {
-  empty = tab.texts(css("option")).first_where(it => it.ends_with("empty")) else panic("no slot")
-  tab.type("Unit to inspect", empty)
-  tab.click("Insert {empty[..2]}")
-}
 
 test "whatever was done, and however little had reached the disk, a crash changes nothing" {
   set_time_limit(180s)
