@@ -55,6 +55,12 @@ The game is kept in your browser, and every window shows the same one. Any move,
 - If the browser won't store the spare, you can still play, and the page says that a crash could lose
   the latest moves.
 - A game that an older page saved still opens, and has a spare from then on.
+- Each turn of the computer's has one move, the same in every window that's showing the game. It varies
+  among equally good moves from game to game, and may answer differently after an Undo.
+
+This always holds: a move that you've been shown is taken back only by Undo or a new game, even with two
+windows open, or a crash two seconds later. That's for one person, who presses in one window at a time. If
+two moves are pressed in two windows at once, before either has heard of the other, only the later stands.
 
 ## Evening up a game
 

@@ -5,6 +5,7 @@ import ../search/opponent
 import ../search/search { Effort, Evaluation }
 import ../shape/solid
 import ./camera
+import ./saving
 import ./session
 
 pub fn think(start: Position, effort: Effort) -> Evaluation {
@@ -14,11 +15,13 @@ pub fn think(start: Position, effort: Effort) -> Evaluation {
 
 // It pauses so that the person can see their own move land, and then where the answer goes.
 pub fn take_turn() {
+  claim never uses Random
+
   effort = opponent.effort_of(session.setup.opponent) else return
   start = session.now
   await sleep(600ms)
-  moves = (await think(start, effort)).good_moves(start)
-  move = moves[Random.below(moves.size)]
+  good_moves = (await think(start, effort)).good_moves(start)
+  move = saving.newest.choice(good_moves)
   camera.point_out(solid.middle(move))
   await sleep(500ms)
   session.play_for_computer(move)

@@ -1,3 +1,4 @@
+import json
 import test_tabs { BrowserTab, css, open_blank_tab, open_tab, wait }
 import ../driver {
   Texts, click_at, game_in, headline, insert, on_ball, open_game, painted, texts_of, the_ball,
@@ -154,4 +155,18 @@ test "the computer varies among its good moves, from game to game and after an U
   }
 
   expect answers.size >= 4 and answers.all(answer => answer.starts_with("Boat "))
+}
+
+test "the computer answers the last good move of a damaged save" {
+  tab = open_blank_tab()
+  tab.store(
+    :local,
+    "game",
+    json.fill(`{"setup": {}, "moves": [0,1,6,0,29], "stamp": ?}`, each(0, 7)),
+  )
+  tab.visit("/")
+  wait(2s)
+  expect headline(tab) == "Your turn"
+  tab.click("Undo")
+  expect (painted(tab, :coral), painted(tab, :indigo)) == ("AB", "AC")
 }

@@ -32,17 +32,17 @@ task load {
 pub fn catch_up() {
   if @is_loading { return }
   @slot.read_again()
-  found = @slot.found else return
+  found = @slot.found?.playable() else return
   last_stamp = Storage.get(:local, stamp_key)?.to_int() else 0
   is_by_older_page = found.stamp == 0 and last_stamp >= @newest.stamp
-  if is_by_older_page { save(found.setup, found.moves) } else { hold(saved.later(@newest, found)) }
+  save(if is_by_older_page { next(found.setup, found.moves) } else { saved.later(@newest, found) })
 }
 
-pub fn save(setup: Setup?, moves: [Unit]) {
-  hold(@newest.followed_by(setup, moves, Clock.now().ms()))
+pub fn next(setup: Setup?, moves: [Unit]) -> Saved {
+  @newest.followed_by(setup, moves, Clock.now().ms())
 }
 
-fn hold(latest: Saved) {
+pub fn save(latest: Saved) {
   if latest != @slot.value {
     @slot.set(latest)
     if not @slot.has_failed { _ = Storage.set(:local, stamp_key, "{latest.stamp}") }
@@ -59,10 +59,13 @@ action write_spare(latest: Saved) {
   overlap if running
 
   file = File([json.encode(latest)], "game.json")
-  @has_no_spare = not await Storage.set_file("{folder}{latest.stamp}", file)
+  @has_no_spare = not await Storage.set_file("{folder}{latest.stamp}-{latest.moves.size}", file)
   if @has_no_spare { return }
   for (key, spare) in await read_spares() {
     if spare.is_before(latest) { _ = await Storage.set_file(key, none) }
+
+    // This window may have written over the slot of one that was further on, and has since closed.
+    if @newest.is_before(spare) { save(saved.later(@newest, spare)) }
   }
 }
 
@@ -71,7 +74,7 @@ fn read_spares() -> List<(Text, Saved)> {
   var spares = List<(Text, Saved)>()
   for (key, file) in await Storage.files(folder) else [] {
     text = await Files.read_text(file) else continue
-    spares.push((key, json.try_decode<Saved>(text) else continue))
+    spares.push((key, json.try_decode<Saved>(text)?.playable() else continue))
   }
 
   spares

@@ -1,5 +1,6 @@
 // The game that's being played. It's kept in the browser, and is the same in every tab.
 import ../record/finished
+import ../record/saved { Saved }
 import ../record/setup { Setup }
 import ../rules/ball { Unit }
 import ../rules/game { Game }
@@ -27,17 +28,19 @@ pub fn is_solo(player: Player) -> Bool { @setup.opponent != :friend and player =
 
 pub fn start(chosen: Setup) {
   saving.catch_up()
-  saving.save(chosen, [])
+  saving.save(saving.next(chosen, []))
 }
 
 // If another tab has just changed the game, its change stands.
-fn save_moves(moves: List<Unit>) {
+fn save(changed: Saved) {
   seen = saving.newest
   saving.catch_up()
   if saving.newest != seen { return }
-  saving.save(seen.setup, moves)
+  saving.save(changed)
   if @result is some(played) { shelf.keep(played) }
 }
+
+fn save_moves(moves: [Unit]) { save(saving.next(saving.newest.setup, moves)) }
 
 pub fn can_play(unit: Unit) -> Bool { not @is_computers_turn and @now.allows(unit) }
 
@@ -49,7 +52,7 @@ pub fn play(unit: Unit) {
   settle()
 }
 
-pub fn play_for_computer(unit: Unit) { save_moves(@current.moves + [unit]) }
+pub fn play_for_computer(unit: Unit) { save(saving.newest.answered(unit)) }
 
 action settle() {
   restart if running

@@ -2,6 +2,7 @@ import json
 import random
 import test_tabs { BrowserTab, css, open_blank_tab, open_tab, wait }
 import ../driver { Texts, game_in, headline, insert, open_game, painted, texts_of }
+import ../rules/examples
 
 with test_tabs
 
@@ -113,6 +114,11 @@ test "whatever was done, and however little had reached the disk, a crash change
   }
 }
 
+fn spare_of(tab: BrowserTab) -> Text {
+  save = json.try_decode<Saved>(tab.stored(:local, "game") else "") else panic("nothing is saved")
+  "game/{save.stamp}-{save.moves.size}"
+}
+
 test "a damaged slot or spare costs nothing while the other is whole" {
   set_time_limit(120s)
   tab = driver.resume_game("AB")
@@ -121,9 +127,8 @@ test "a damaged slot or spare costs nothing while the other is whole" {
   if each(true, false) {
     tab.store(:local, "game", damage, is_heard: false)
   } else {
-    stamp = tab.stored(:local, "game-stamp") else panic("no stamp")
-    expect tab.stored_file("game/{stamp}") is not none
-    tab.store_file("game/{stamp}", damage.bytes)
+    expect tab.stored_file(spare_of(tab)) is not none
+    tab.store_file(spare_of(tab), damage.bytes)
   }
 
   tab.reload()
@@ -135,7 +140,7 @@ test "a damaged slot or spare costs nothing while the other is whole" {
 
 test "only the latest spare is kept, and the page says when there's none" {
   tab = driver.resume_game("AB")
-  first = "game/{tab.stored(:local, "game-stamp") else panic("no stamp")}"
+  first = spare_of(tab)
   tab.set_storage_full(true)
   insert(tab)
   expect tab.has_text(css(".unsaved"), "a crash could lose") and tab.stored_file(first) is not none
@@ -148,4 +153,13 @@ test "a game that comes back isn't played out as a move" {
   tab = driver.resume_game("AB")
   tab.reload()
   expect driver.look_at(tab, driver.the_ball, driver.on_ball("AB")) == :coral
+}
+
+test "a slow window's answer gives way to the spare of a window that played on and closed" {
+  tab = driver.resume_game("AB", against: "boat")
+  asked = json.try_decode<Saved>(tab.stored(:local, "game") else "") else panic("nothing is saved")
+  further = asked.followed_by(asked.setup, examples.units("AB KL GH CG"), 0)
+  tab.store_file("game/{further.stamp}-4", json.encode(further).bytes)
+  wait(2s)
+  expect driver.report(tab) == "Boat inserted CG."
 }

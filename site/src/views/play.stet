@@ -3,6 +3,7 @@ import icons { Icon }
 import ../state/advice
 import ../state/camera
 import ../state/computer
+import ../state/saving
 import ../state/session
 import ../state/shown
 import ./board
@@ -13,7 +14,7 @@ import ./scores { Scores }
 pub view Play(on.fold) {
   task answer {
     run while session.is_computers_turn
-    restart on session.current, session.setup
+    restart on saving.newest
 
     await computer.take_turn()
   }
