@@ -64,6 +64,12 @@ class Tab:
         self.call("Page.navigate", url=address)
         self.wait_for(text)
 
+    def resize(self, width, height, font):
+        """`font` is the size in pixels that's chosen in the browser's settings."""
+        self.call("Page.enable")
+        self.call("Page.setFontSizes", fontSizes={"standard": font})
+        self.call("Emulation.setDeviceMetricsOverride", width=width, height=height, deviceScaleFactor=1, mobile=False)
+
     def texts(self, selector):
         return self.run(f"[...document.querySelectorAll({json.dumps(selector)})].map(it => it.textContent.trim())")
 
