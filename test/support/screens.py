@@ -1,4 +1,6 @@
 """A walk through every screen."""
+import time
+
 from . import game
 
 MOVES = "-".join(game.ALPHABETICAL)
@@ -53,6 +55,9 @@ def walk(tab, address):
     tab.click("Remove")
     tab.wait_for("Remove this ball?")
     yield "question"
+    tab.click("Cancel")
+    while tab.texts("dialog"):
+        time.sleep(0.1)
     tab.visit(f"{address}#coral-heron", "This link doesn")
     yield "refused link"
     tab.click("Start a new game")
