@@ -24,6 +24,10 @@ T turns the ball over, U undoes and H gives a hint. On a phone
 held sideways, the ball, whose turn it is and both scores show together, in a window as small as
 568 by 320. Scroll down for the rest.
 
+Every screen fits a window **280 pixels wide with a font of 16 px, 320 with 20 px, and 360 with 24 px,**
+and any that's wider. Nothing scrolls sideways, no word is cut off or covered, and the text keeps the size
+that you chose. With a larger font, a phone held sideways may have one column to scroll down.
+
 So that nothing is played or lost by accident:
 
 - A finger's first tap after a move, Undo or a change of screen only inspects.

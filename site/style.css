@@ -104,7 +104,7 @@ figcaption { margin-top: 0.25rem; color: var(--soft-ink); font-size: 0.8rem; tex
   .play { grid-template: "scores" "stage" "survey" "advice" / minmax(0, 1fr) }
   .play.finished { grid-template-areas: "scores" "stage" "advice" "survey" }
   .stage { max-width: 34rem }
-  .survey { grid-template-columns: repeat(auto-fit, minmax(17rem, 1fr)); align-items: center }
+  .survey { grid-template-columns: repeat(auto-fit, minmax(min(17rem, 100%), 1fr)); align-items: center }
   .survey figure { order: 1 }
 }
 
@@ -134,6 +134,13 @@ figcaption { margin-top: 0.25rem; color: var(--soft-ink); font-size: 0.8rem; tex
   .masthead { gap: 0.3rem }
   .masthead button { padding-inline: 0.45rem; font-size: 0.875rem }
   .away .new { display: none }
+}
+
+/* With a large font, a phone has no room for the title beside the buttons. */
+@media (width < 20rem) {
+  .masthead { flex-wrap: wrap; padding-block: 0.4rem }
+  .masthead h1, .masthead .back { width: 100% }
+  .masthead button { flex: 1 1 auto }
 }
 
 @media print {

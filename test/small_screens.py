@@ -13,7 +13,7 @@ def sizes():
     """Upright and sideways, in steps that are finest where there's least room."""
     for font, narrowest in NARROWEST.items():
         widths = [*range(narrowest, 24 * font, font), *range(24 * font + 1, 40 * font, 2 * font)]
-        for width in widths + [rems * font + 1 for rems in [35, 48, 52, 60, 68]]:
+        for width in widths + [rems * font + 1 for rems in [32, 35, 48, 52, 60, 68]]:
             yield width, 640, font
             if width > 480:
                 yield width, 320, font

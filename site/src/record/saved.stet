@@ -13,7 +13,8 @@ pub Saved is Json
 // No clock comes near this. Only a damaged save could, and it would leave no room for the next.
 const stamp_limit = 1 << 62
 
-// A damaged save is cut off at its first forbidden move, so that an answer follows the last good one.
+// A damaged save is cut off at its first forbidden move, so that an answer follows the last good
+// one.
 pub fn Saved.playable(self) -> Saved {
   Saved { ..self, moves: Game((@setup else Setup {}).pulls, @moves).moves }
 }

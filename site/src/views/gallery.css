@@ -53,3 +53,10 @@ b { font: 700 1.25rem var(--font-heading) }
   .remove { width: 2.5rem; height: 2.5rem; padding: 0 }
   .remove span { display: none }
 }
+
+/* There's no room for the words beside the picture, so they go under it. */
+@media (width < 20rem) {
+  .entry { align-items: start }
+  .open { flex-direction: column; align-items: start; gap: 0; padding-left: 0.75rem }
+  .remove { margin-top: 0.5rem }
+}

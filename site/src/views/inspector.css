@@ -4,7 +4,7 @@
 select { width: 100%; font-weight: 600 }
 
 .prospects { color: var(--soft-ink) }
-.tallies { display: flex; justify-content: space-between }
+.tallies { display: flex; flex-wrap: wrap; justify-content: space-between; gap: 0.25rem 0.75rem }
 .tally { display: flex; align-items: center; gap: 0.45rem }
 
 .tally i {
@@ -13,4 +13,10 @@ select { width: 100%; font-weight: 600 }
   rotate: 45deg;
   border: 1px solid var(--paper, #b7a78d);
   background: var(--paper, transparent);
+}
+
+/* The tallies may take two lines, and the map below mustn't move between a finger's two taps. */
+@media (width < 20rem) {
+  .inspector { min-height: 11.75rem }
+  .offering { min-height: 14.75rem }
 }

@@ -1,6 +1,6 @@
 .keepsake { grid-area: keepsake; gap: 0.5rem }
 
-.pair { display: flex; gap: 0.5rem }
+.pair { display: flex; flex-wrap: wrap; gap: 0.5rem }
 .pair button { flex: 1 1 auto }
 
 p { color: var(--soft-ink) }

@@ -67,12 +67,17 @@
 /* There's no room for the count between the buttons, so it goes above them. */
 @media (max-width: 32rem), (60rem < width <= 68rem), (width <= 60rem) and (max-height: 32rem) {
   .stepper { display: grid; grid-template-columns: repeat(4, auto); justify-content: normal; gap: 0.3rem }
-  .stepper button { gap: 0; min-height: 2.5rem; padding-inline: 0.2rem; font-size: 0.875rem }
+  .stepper button { gap: 0.125rem; min-height: 2.5rem; padding-inline: 0.2rem; font-size: 0.875rem }
   .count { grid-area: 1 / 1 / 2 / 5; line-height: 1.1 }
 }
 
+@media (width < 20rem) {
+  .stepper { grid-template-columns: 1fr 1fr }
+  .count { grid-column: 1 / 3 }
+}
+
 /* A phone held sideways. The buttons are beside the ball, where no change of words can move them. */
-@media screen and (orientation: landscape) and (width <= 60rem) and (max-height: 32rem) {
+@media screen and (orientation: landscape) and (32rem <= width <= 60rem) and (max-height: 32rem) {
   .replay {
     --picture-width: min(100svh - 3.5rem, 46vw);
     grid-template:

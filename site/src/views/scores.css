@@ -29,23 +29,24 @@ small { color: var(--soft-ink); font: 0.85rem var(--font-sans) }
 }
 
 .pulls, .claims { display: flex; align-items: center; color: var(--soft-ink); font-size: 0.85rem }
-.pulls { gap: 0.1rem; white-space: nowrap }
+.pulls { flex-wrap: wrap; gap: 0.1rem }
 .pulls span { display: flex; color: var(--paper) }
 .pulls span:last-of-type { margin-right: 0.25rem }
 .pulls .spent { opacity: 0.2 }
 .claims { grid-column: 1 / 3; flex-wrap: wrap; gap: 0.35rem; min-height: 1.4rem }
 
 @media (max-width: 60rem) {
-  .scores { grid-template-columns: 1fr 1fr; gap: 0.5rem }
-  .news { grid-column: 1 / 3 }
+  .scores { display: flex; flex-wrap: wrap; align-content: start; gap: 0.5rem }
+  .news { width: 100% }
   .news p { min-height: 2lh }
-  .player { padding: 0.5rem 0.65rem }
+  .player { flex: 1 1 7.25rem; padding: 0.5rem 0.65rem }
   .total { grid-area: 1 / 2; font-size: 1.8rem }
-  .pulls { grid-column: 1 / 3 }
+  /* The padding keeps the words clear of the turned corner. */
+  .pulls { grid-column: 1 / 3; padding-right: 0.4rem }
   .claims { display: none }
 }
 
 /* A phone held sideways, as in style.css. */
 @media screen and (orientation: landscape) and (35rem <= width <= 60rem) and (max-height: 32rem) {
-  .player { grid-column: 1 / 3 }
+  .player { flex-basis: 100% }
 }

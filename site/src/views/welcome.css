@@ -48,3 +48,8 @@ small { color: var(--soft-ink); font-size: 0.72rem; font-weight: 400 }
   .floating { max-width: 15rem; margin: 0.5rem auto }
   .choice { flex-direction: column }
 }
+
+/* The ball fills the width, so it goes below the Shelf button. */
+@media (width < 20rem) {
+  .floating { margin-top: 2.5rem }
+}
