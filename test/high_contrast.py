@@ -22,6 +22,41 @@ EXPECTED = {
     "replay": {".moves li": ["amber", "teal"] * 15},
 }
 
+# Notes each element that the ordinary page marks with a paper's color or gold, wherever that is.
+NOTE_MARKS = """window.marks = [...(document.querySelector("dialog[open]") ?? document).querySelectorAll("*")]
+  .filter(it => it.checkVisibility() && !it.closest("svg"))
+  .flatMap(it => {
+    const paint = [getComputedStyle(it), getComputedStyle(it, "::before")].filter(style => style.content != "none")
+      .map(style => [style.background, style.boxShadow, parseFloat(style.borderBottomWidth) && style.borderBottomColor]).join()
+    const rgb = hex => `rgb(${hex.match(/../g).map(pair => parseInt(pair, 16)).join(", ")})`
+    return Object.entries(%r).filter(([_, hex]) => paint.includes(rgb(hex))).map(([color]) => [it, color])
+  })""" % COLORS
+
+LOST_MARKS = """marks.filter(([it, color]) => !colorsIn(it).includes(color))
+  .map(([it, color]) => `${it.localName}.${it.className} has lost its ${color}`)"""
+
+# Text and buttons in colors that the person didn't choose, and states that look like their neighbors'.
+UNCHOSEN = """{
+  const probe = document.body.appendChild(document.createElement("p"))
+  const chosen = ["Canvas", "CanvasText", "ButtonFace", "ButtonText", "Field", "FieldText", "GrayText", "Highlight", "HighlightText"]
+    .map(name => (probe.style.color = name, getComputedStyle(probe).color))
+  probe.remove()
+  const isChosen = color => chosen.includes(color) || color.endsWith(", 0)"), faults = []
+  for (const it of document.querySelectorAll("body :not(option)")) {
+    const style = getComputedStyle(it), name = `${it.localName}.${it.className}`
+    if ([...it.childNodes].some(node => node.data?.trim()) && !isChosen(style.color)) faults.push(`${name} has its own text color`)
+    if (it.matches("button") && !isChosen(style.backgroundColor)) faults.push(`${name} has its own background`)
+  }
+  const look = it => [getComputedStyle(it).backgroundColor, getComputedStyle(it).outline].join()
+  for (const [marked, rest] of [
+    [".to-move", ".player:not(.to-move)"], ["[aria-current]", ".moves button:not([aria-current])"],
+    ["[aria-pressed=true]", "[aria-pressed=false]"],
+  ]) for (const it of document.querySelectorAll(marked)) {
+    if (look(it) == look(document.querySelector(rest))) faults.push(`${marked} isn't marked`)
+  }
+  faults
+}"""
+
 
 def force_colors(tab, scheme):
     features = {"forced-colors": "active" if scheme else "none", "prefers-color-scheme": scheme or "light"}
@@ -53,9 +88,12 @@ def check(tab, address):
     faults = []
     tab.resize(1280, 2200, 16)
     for screen in screens.walk(tab, address):
+        force_colors(tab, None)
+        tab.run(NOTE_MARKS + ", true")
         for scheme in ["light", "dark"]:
             force_colors(tab, scheme)
             photograph(tab)
+            faults += [f"{screen}, {scheme}: {fault}" for fault in sorted({*tab.run(LOST_MARKS), *tab.run(UNCHOSEN)})]
             for selector, expected in EXPECTED.get(screen, {}).items():
                 found = tab.run(f"[...document.querySelectorAll({selector!r})].map(it => colorsIn(it).join(' '))")
                 if found != expected:
