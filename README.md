@@ -28,6 +28,10 @@ Every screen fits a window **280 pixels wide with a font of 16 px, 320 with 20 p
 and any that's wider. Nothing scrolls sideways, no word is cut off or covered, and the text keeps the size
 that you chose. With a larger font, a phone held sideways may have one column to scroll down.
 
+In **high contrast,** light or dark, text and buttons have the colors that you chose. Whatever is told by a
+paper's color or a gold rim still shows. The card of whoever is to play, the move that you're at and
+each choice on the welcome screen are marked in your highlight color.
+
 So that nothing is played or lost by accident:
 
 - A finger's first tap after a move, Undo or a change of screen only inspects.

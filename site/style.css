@@ -143,6 +143,22 @@ figcaption { margin-top: 0.25rem; color: var(--soft-ink); font-size: 0.8rem; tex
   .masthead button { flex: 1 1 auto }
 }
 
+/* In high contrast, only patches of paper keep their own colors. Each is edged in the text's color,
+   since some papers are close to black, and gold is close to white. */
+@media (forced-colors: active) {
+  .point {
+    forced-color-adjust: none;
+    width: 1.7rem;
+    height: 1.7rem;
+    margin: 2px;
+    background-image: radial-gradient(circle, Canvas 0.48rem, transparent calc(0.48rem + 1px));
+    color: CanvasText;
+    box-shadow: 0 0 0 1px;
+  }
+
+  .point.sealed { box-shadow: 0 0 0 3px var(--gold), 0 0 0 4px }
+}
+
 @media print {
   html, body { background: none }
   .masthead button, .unsaved { display: none }

@@ -49,6 +49,17 @@ h3 { font-size: 1.25rem }
   text-align: center;
 }
 
+@media (forced-colors: active) {
+  .supplies li::before, .tag { forced-color-adjust: none; outline: 1px solid CanvasText }
+  .supplies li::before { box-shadow: none }
+
+  .tag {
+    width: 2.2rem;
+    background-image: linear-gradient(90deg, transparent 0.4rem, Canvas 0 1.8rem, transparent 0);
+    color: CanvasText;
+  }
+}
+
 @media print {
   .diagram { padding: 0; background: none; box-shadow: none }
   .row { display: none }

@@ -20,3 +20,7 @@ select { width: 100%; font-weight: 600 }
   .inspector { min-height: 11.75rem }
   .offering { min-height: 14.75rem }
 }
+
+@media (forced-colors: active) {
+  .tally i { forced-color-adjust: none; border-color: CanvasText }
+}

@@ -92,3 +92,19 @@
 
   .held { width: 100% }
 }
+
+/* The button's border takes the person's color, so the paper is a strip above it. */
+@media (forced-colors: active) {
+  .moves button { position: relative; height: 2.8rem; padding-bottom: 0.4rem; border-bottom-width: 1px }
+  .moves [aria-current] { outline-color: ButtonText; border-color: Highlight; background: Highlight; color: HighlightText }
+
+  .moves button::after {
+    content: "";
+    forced-color-adjust: none;
+    position: absolute;
+    inset: auto 0 0;
+    height: 0.4rem;
+    border-top: 1px solid ButtonText;
+    background: var(--paper);
+  }
+}

@@ -50,3 +50,19 @@ small { color: var(--soft-ink); font: 0.85rem var(--font-sans) }
 @media screen and (orientation: landscape) and (35rem <= width <= 60rem) and (max-height: 32rem) {
   .player { flex-basis: 100% }
 }
+
+/* The corner gets a layer of its own, so that the card's words keep the person's colors. */
+@media (forced-colors: active) {
+  .player { position: relative; isolation: isolate; outline: 1px solid }
+  .player.to-move { outline: 3px solid Highlight }
+
+  .player::before {
+    content: "";
+    forced-color-adjust: none;
+    position: absolute;
+    inset: 0;
+    z-index: -1;
+    border-radius: inherit;
+    background: linear-gradient(315deg, var(--paper) calc(1.1rem - 1px), CanvasText 1.1rem, Canvas calc(1.1rem + 1px));
+  }
+}

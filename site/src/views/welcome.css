@@ -53,3 +53,12 @@ small { color: var(--soft-ink); font-size: 0.72rem; font-weight: 400 }
 @media (width < 20rem) {
   .floating { margin-top: 2.5rem }
 }
+
+@media (forced-colors: active) {
+  .choice { outline-color: ButtonText; color: ButtonText }
+  .choice[aria-pressed="true"] { border-color: Highlight; background: Highlight; color: HighlightText; box-shadow: none }
+  .choice:disabled { border-color: GrayText; color: GrayText; opacity: 1 }
+  .choice:disabled[aria-pressed="true"] { background: GrayText; color: ButtonFace }
+  small { color: inherit }
+  .swatch { forced-color-adjust: none; outline: 1px solid }
+}
