@@ -83,3 +83,27 @@ test "pressing Remove twice doesn't answer its own question" {
   spot = test_tabs.BoundingBox { x: asking.x + 15.0, y: asking.y + 28.0, width: 1.0, height: 1.0 }
   expect driver.entries(tab).size == 2 and tab.bounding_box("Remove it").overlaps(spot)
 }
+
+test "an entry and Remove's question give the pulls, unless they were three each" {
+  set_time_limit(120s)
+  tab = open_tab("/")
+  alphabetical = ball.units.map(ball.unit_name).join(" ")
+  for setup in ["amber-crane-first-0-0", "amber-crane-first-3-0", "amber-crane-first"] {
+    tab.visit("/#{examples.link(alphabetical, setup: setup)}")
+    tab.click("Keep")
+  }
+
+  tab.click("Shelf")
+  usual = "Amber wins, 7 to 5 30 moves Crane played Teal"
+  expect tab.texts(css(".about"))
+    == [usual, "{usual} Pulls: Amber 3, Teal 0", "{usual} Pulls: Amber 0, Teal 0"]
+  tab.click(css("li:first-of-type .remove"))
+  expect tab.is_visible("Amber wins, 7 to 5, in 30 moves. Its replay and its diagram go with it.")
+  tab.click("Cancel")
+  tab.click(css("li:nth-of-type(2) .remove"))
+  expect tab.is_visible(
+    "Amber wins, 7 to 5, in 30 moves. Pulls: Amber 3, Teal 0. Its replay and its diagram go with it."
+  )
+  tab.click("Remove it")
+  expect tab.texts(css(".about")) == [usual, "{usual} Pulls: Amber 0, Teal 0"]
+}
