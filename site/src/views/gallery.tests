@@ -107,3 +107,31 @@ test "an entry and Remove's question give the pulls, unless they were three each
   tab.click("Remove it")
   expect tab.texts(css(".about")) == [usual, "{usual} Pulls: Amber 0, Teal 0"]
 }
+
+// The second paper wins here, and it's the person's, but the first paper is still named first.
+test "no two choices of pulls read alike, on the shelf or in Remove's question" {
+  set_time_limit(180s)
+  tab = open_tab("/")
+  tab.resize(1280, 2400)
+  moves = seven_to_five.words().list().reversed().join(" ")
+  for place in 0..16 {
+    numbers = if place == 15 { "" } else { "-{place / 4}-{place % 4}" }
+    shelve(tab, examples.link(moves, setup: "rose-boat-second{numbers}"), place: -place)
+  }
+
+  tab.click("Shelf")
+  entries = tab.texts(css(".about"))
+  var questions = List<Text>()
+  for place in 0..16 {
+    tab.click(css("li:nth-of-type({place + 1}) .remove"))
+    questions.push(tab.texts(css("dialog")).join(""))
+    tab.press("escape")
+  }
+
+  for words in [entries, questions] {
+    expect Set.of(words).size == 16 and not words[15].contains("Pulls")
+    for place in 0..15 {
+      expect words[place].contains("Pulls: Rose {place / 4}, Pine {place % 4}")
+    }
+  }
+}
