@@ -93,6 +93,8 @@ The shelf is kept in your browser, newest first, and has no limit.
 
 - Two games are the same if they have the same moves, papers, opponent, side and starting pulls. Side
   doesn't count between friends. A game that's already there stays one entry, in its place.
+- Unless the pulls were three each, an entry and Remove's question both give them, first paper first,
+  as in "Pulls: Amber 3, Teal 0".
 - Remove asks first. A removed game stays off until it's finished or kept again, and is then the newest.
   To remember that, the browser keeps its link, marked as removed.
 - If a game can't be stored, the page says so until it has been. The shelf lists it meanwhile, and Keep

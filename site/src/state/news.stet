@@ -3,7 +3,7 @@ import ../record/finished { Finished }
 import ../record/setup { Setup }
 import ../rules/ball { Unit }
 import ../rules/game { Game }
-import ../rules/position { Player, Position }
+import ../rules/position { Player, Position, three_each }
 import ./shown
 
 // Against the computer the players are "You" and its name. Otherwise, and in any replay,
@@ -40,6 +40,13 @@ fn tally(end: Position, winner: Player) -> Text {
 pub fn cast_of(chosen: Setup) -> Text {
   if chosen.opponent == :friend { return "Between friends" }
   "{chosen.opponent.title} played {chosen.papers.of_player(chosen.seat.rival()).title}"
+}
+
+// Three each goes without saying.
+pub fn pulls_of(chosen: Setup) -> Text? {
+  if chosen.pulls == three_each { return none }
+  (papers, pulls) = (chosen.papers, chosen.pulls)
+  "Pulls: {papers.first.title} {pulls.first}, {papers.second.title} {pulls.second}"
 }
 
 pub fn last_move() -> Text {

@@ -2,7 +2,7 @@
 
 header { margin: 0.5rem 0 1rem }
 h2 { font-size: clamp(1.8rem, 5vw, 2.4rem) }
-header p, .length, .cast { color: var(--soft-ink) }
+header p, .length, .cast, .given { color: var(--soft-ink) }
 
 .bare {
   margin-bottom: 1rem;
