@@ -10,6 +10,7 @@ It's written in Stet, whose pages are experimental. It has been tried only in Ch
     stet prove          # proves the claims
     stet test           # runs the tests, which need Chromium
     stet test --scripts # also runs test/ on the built site, which needs Python 3.10 or later
+    slow/two_windows.sh # plays seven games in two windows, which the scripts have no time for
     stet release        # writes the site to site/dist
 
 ## How to play
@@ -66,6 +67,12 @@ The game is kept in your browser, and every window shows the same one. Any move,
 - Each turn of the computer's has one move, the same in every window that's showing the game. It varies
   among equally good moves from game to game, and may answer differently after an Undo.
 
+**Reload any tab that still has an older page open.** Once this page has replaced it at the same address
+and opened the game, that tab's saves are refused, and it says "Your changes couldn't be saved on this
+device". Its moves then show only there. A page from before the choice of pulls also takes every game for
+three each, so it may shelve a finished game a second time, as three each. Only an older page at another
+address of the same site can still save over the game, and one of that age saves it as three each.
+
 This always holds: a move that you've been shown is taken back only by Undo or a new game, even with two
 windows open, or a crash two seconds later. That's for one person, who presses in one window at a time. If
 two moves are pressed in two windows at once, before either has heard of the other, only the later stands.
@@ -79,7 +86,6 @@ starts, and last through Undo and a reload.
 
 A player's card has a hand for each pull that they began with, and fades the spent ones. Rules gives
 both numbers unless they're three each. In a replay, the cards, hints and Rules go by that game's.
-A tab that still has an older page open takes every game for three each, and saves it so. Reload it.
 
 These always hold:
 
@@ -127,17 +133,17 @@ These always hold:
 
 ## What's proved
 
-The proofs are about the rules, the search, the ball's layout, links and the shelf's list. They stop
-short of the page: what it draws and says, what a press does, and what's stored in the browser are only
-tested. Facts about the ball's fixed layout are checked by trying every case when the page is built.
+The proofs are about the rules, the search, the ball's layout, the order of saves, links and the shelf's
+list. They stop short of the page: what it draws and says, what a press does, and what's stored in the
+browser are only tested. Facts about the ball's fixed layout are checked by trying every case when the page is built.
 
 The brief's rules:
 
 - **Each unit belongs to exactly two points,** and each point has five units.
 - **A locked unit is never removed,** loosened or recolored, by any run of moves. Undo isn't a move:
-  it goes back to an earlier position. The compiler checks that only a move, Undo or a new game
-  writes the saved game. That those happen only when they should, and save the right moves, is only
-  tested.
+  it goes back to an earlier position. The compiler checks that the saved game is written only by a
+  move, Undo, a new game, or catching up with a save that's been found. That those happen only when
+  they should, and save the right moves, is only tested, as is the spare copy.
 - **Positions that differ only by turning the ball get the same evaluation,** with the same score,
   depth and counts. That covers all sixty ways to turn the ball, and no mirror image. Turning it
   doesn't change what's allowed, what a move does or either score.
@@ -175,6 +181,14 @@ The search:
 - It always ends. That it never panics isn't proved, so these claims, and the one about turning, are
   about the searches that return.
 
+Saves:
+
+- A move, Undo or new game makes a later save than the one before, whatever the clock says. Of two saves,
+  the later is chosen, unless its stamp is impossibly high.
+- The computer's answer, however late it comes, is never chosen over what the person has done since.
+- The computer's move is one of the good moves that it's given to choose from. That every window gives it
+  the same ones, and goes by the chosen save, is only tested.
+
 Links and the shelf:
 
 - **Every finished game's link reads back as exactly that game,** with its starting pulls. A link is read
@@ -199,7 +213,12 @@ Links and the shelf:
 - Where no two positions that can still arise are turns of each other, a hint counts no turned copies.
 - All that the page shows and does, including the words of a hint, the diagram's steps, gold rims and
   colors read back from its canvases, interrupted gestures, damaged saves and two tabs at once.
-- That an older page's saved game opens with three pulls each.
+- That an older page's saved game opens, with three pulls each if it has no numbers.
+- That the game outlasts a killed browser, and that nothing is played over it while it comes back. A power
+  cut hasn't been tried. What an older page's tab does was tried by hand.
+- That two windows show one move for each turn of the computer's, and that it varies between games.
+- That every screen fits at each font, in Chromium with one machine's typefaces, and shows its papers in
+  high contrast. Those are scripts, since a page test can't choose either.
 - That a tap, click or key plays the move that was meant, and no other.
 - That a finished game gets stored, and stays until you press Remove and agree, with two tabs, full or
   refused storage and damaged entries. A shelf of 10,000 games opens in about a second.
@@ -215,10 +234,10 @@ The five pictures of folding a unit were worked out from its geometry, and not t
 |-|-|
 | rules/ | The ball, the moves, the sixty turns and the order of assembly. Start here. |
 | search/ | Alpha-beta search, which files a position's turned copies as one. It runs as Wasm, in a worker. |
-| record/ | What's chosen before a game, a finished game, its link, and the order of the shelf. |
+| record/ | What's chosen before a game, the order of saves, a finished game, its link, and the order of the shelf. |
 | shape/ | The geometry of the ball and of the flat map. |
 | paint/ | Painting a scene on a 2D canvas. |
-| state/ | The saved game, the shelf, the camera, and what the person is looking at. shown.stet says whose game is on the screen. |
+| state/ | The saved game and its spare, the shelf, the camera, and what the person is looking at. shown.stet says whose game is on the screen. |
 | views/ | The screens. |
 
 Claims stand beside the code that they're about, and longer proofs are in the `_proof` files.
@@ -229,3 +248,4 @@ since the ball turns and doesn't pan, and extra/undo, since the saved moves are 
 leaves tooltips too, which attach to elements, and the units are shapes on a canvas. It leaves
 extra/data_table, since the shelf is a list of pictures in one fixed order, and toasts, since a failed
 save has to show for just as long as it's true, and a link that wasn't copied has to be selected.
+The saved game isn't in storage's `:unsent` area, which outlasts a crash but doesn't say when it's back.
