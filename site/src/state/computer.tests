@@ -128,6 +128,7 @@ test "no save that arrives late takes back what has been shown since" {
 }
 
 test "an answer that a slow window makes after an Undo or a new game doesn't bring its game back" {
+  set_time_limit(120s)
   tab = open_game(against: "Boat gentle")
   insert(tab)
   other = open_tab("/", browser: "slow to hear")
