@@ -21,9 +21,8 @@ It's written in Stet, whose pages are experimental. It has been tried only in Ch
 
 Drag the ball to turn it, and click a unit on the ball or on the flat map to play it. With a finger,
 tap once to inspect and again to play. With a keyboard, Tab to the ball and use the arrows and Enter.
-T turns the ball over, U undoes and H gives a hint. On a phone
-held sideways, the ball, whose turn it is and both scores show together, in a window as small as
-568 by 320. Scroll down for the rest.
+T turns the ball over, U undoes and H gives a hint. On a phone held sideways, the ball, whose turn it
+is and both scores show together, in a window as small as 568 by 320. Scroll down for the rest.
 
 Every screen fits a window **280 pixels wide with a font of 16 px, 320 with 20 px, and 360 with 24 px,**
 and any that's wider. Nothing scrolls sideways, no word is cut off or covered, and the text keeps the size
@@ -31,7 +30,7 @@ that you chose. With a larger font, a phone held sideways may have one column to
 
 In **high contrast,** light or dark, text and buttons have the colors that you chose. Whatever is told by a
 paper's color or a gold rim still shows. The card of whoever is to play, the move that you're at and
-each choice on the welcome screen are marked in your highlight color.
+your choices on the welcome screen are marked in your highlight color.
 
 So that nothing is played or lost by accident:
 
@@ -71,7 +70,7 @@ The game is kept in your browser, and every window shows the same one. Any move,
 and opened the game, that tab's saves are refused, and it says "Your changes couldn't be saved on this
 device". Its moves then show only there. A page from before the choice of pulls also takes every game for
 three each, so it may shelve a finished game a second time, as three each. Only an older page at another
-address of the same site can still save over the game, and one of that age saves it as three each.
+address of the same site can still save over the game, dropping the pulls if it's from before that choice.
 
 This always holds: a move that you've been shown is taken back only by Undo or a new game, even with two
 windows open, or a crash two seconds later. That's for one person, who presses in one window at a time. If
