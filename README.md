@@ -130,6 +130,12 @@ These always hold:
 - Every finished game's link opens exactly that game, and no link or shelf entry ever shows a move
   that the rules forbid.
 
+## Known limits
+
+- The diagram can open unasked. If you leave it showing, start a new game in another tab and play that
+  out in the first, the last move goes straight to "Fold this ball". Nothing is lost.
+- Clearing the site's data doesn't end a game that's showing. Its next move saves it again.
+
 ## What's proved
 
 The proofs are about the rules, the search, the ball's layout, the order of saves, links and the shelf's
