@@ -145,6 +145,17 @@ test "every screen fits a small phone" {
   }
 }
 
+test "away from the game, a narrow masthead gives up its title, and then New game" {
+  tab = driver.resume_game(examples.seven_to_five)
+  tab.click("Shelf")
+  tab.click(css(".entry .open"))
+  parts = ["Thirty Folds Make a Ball", "Back to your game", "Shelf", "Rules", "New game"]
+  for (width, expected) in [(800, parts[..]), (700, parts[1..]), (400, parts[1..4])] {
+    tab.resize(width, 800)
+    expect parts.filter(part => tab.is_visible(part)) == expected
+  }
+}
+
 test "random clicks, keys and reloads never break the page" {
   set_time_limit(120s)
   tab = driver.resume_game(each("AB KL", examples.seven_to_five), against: "boat")

@@ -1,4 +1,5 @@
-import test_tabs { css }
+import json
+import test_tabs { BrowserTab, css }
 import ../driver { report, resume_game }
 import ../rules/examples
 
@@ -20,4 +21,52 @@ test "the end names the winner and each side's points" {
   expect driver.headline(tab) == "Coral wins, 7 to 5"
   expect tab.texts(css(".total")) == ["7", "5"]
   expect tab.texts(css(".second .point.sealed")) == ["H", "I", "J", "K", "L"]
+}
+
+test "one move can claim two points, and a pull can free them both" {
+  tab = resume_game("AC KL AD GH BG IJ BK HI")
+  driver.play(tab, "AB")
+  expect report(tab) == "Coral inserted AB, which claimed points A and B."
+  expect tab.texts(css(".total")) == ["2", "0"]
+  expect tab.texts(css(".second .claims")) == ["No points yet"]
+  driver.play(tab, "AB")
+  expect report(tab) == "Indigo pulled out AB, which freed points A and B."
+  expect tab.texts(css(".claims")) == ["No points yet", "No points yet"]
+  expect tab.texts(css(".prospects")) == ["Nothing can go back in here until next turn."]
+}
+
+// The headline and the heads of both cards, once the diagram is seen to begin with that headline.
+fn result_and_cards(tab: BrowserTab) -> (Text, Text, Text) {
+  [result, first, second] = tab.texts(css(".news h2, .player h3")) else panic("no scores")
+  tab.click("See how to fold it")
+  expect tab.texts(css(".diagram header p"))[0].starts_with("{result}. Here’s")
+  (result, first, second)
+}
+
+test "a game against the computer has You and its name, and a replay of it goes by the papers" {
+  set_time_limit(120s)
+  (seat, in_play, in_replay) = each(
+    (
+      "first",
+      ("You win, 7 to 5", "You Coral", "Dragon Indigo"),
+      ("Coral wins, 7 to 5", "Coral", "Indigo Dragon"),
+    ),
+    (
+      "second",
+      ("Dragon wins, 7 to 5", "Dragon Coral", "You Indigo"),
+      ("Coral wins, 7 to 5", "Coral Dragon", "Indigo"),
+    ),
+  )
+  tab = test_tabs.open_tab("/")
+  tab.set_frame_rate(10)
+  moves = examples.units(examples.seven_to_five)
+  tab.store(
+    :local,
+    "game",
+    json.fill(`{"setup": {"opponent": "dragon", "seat": ?}, "moves": ?}`, seat, moves),
+  )
+  expect result_and_cards(tab) == in_play
+  tab.click("Shelf")
+  tab.click(css(".entry .open"))
+  expect result_and_cards(tab) == in_replay
 }

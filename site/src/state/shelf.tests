@@ -138,6 +138,25 @@ test "the page says when a game can't be stored, and stores it with the next" {
   expect look(tab) == just_e + just_d
 }
 
+test "one notice tells of the shelf and of the spare, each for as long as it isn't stored" {
+  set_time_limit(120s)
+  no_shelf =
+    "This browser couldn’t store your shelf. Its latest changes will be lost when you leave."
+  no_spare = "Your game has no spare copy, so a crash could lose its latest moves."
+  tab = resume_game(all_but_last(seven_to_five))
+  tab.set_storage_full(true)
+  play(tab, "KL")
+  expect headline(tab) == "Coral wins, 7 to 5"
+  expect tab.texts(css(".unsaved")) == ["{no_shelf} {no_spare}"]
+  tab.set_storage_full(false)
+  tab.click("Undo")
+  expect tab.texts(css(".unsaved")) == [no_shelf]
+  play(tab, "KL")
+  expect tab.count(css(".unsaved")) == 0
+  tab.reload()
+  expect look(tab) == just_w
+}
+
 test "a damaged entry costs only that entry" {
   set_time_limit(120s)
   tab = resume_game(all_but_last(seven_to_five))

@@ -16,6 +16,18 @@ test "pointing at a unit says what it waits for, and how its two points stand" {
   expect tab.is_enabled("Pull out AB")
 }
 
+test "the inspector says what a slot or a unit still needs to lock" {
+  (moves, expected) = each(
+    ("", "A unit here would lock once AC and BF are in."),
+    ("AC", "A unit here would lock once BF is in."),
+    ("AC BF", "Both flaps are waiting, so a unit here locks at once."),
+    ("AC BF AB", "It can never be pulled out."),
+  )
+  tab = driver.resume_game(moves)
+  driver.point_to(tab, the_map, on_map("AB"))
+  expect tab.texts(css(".prospects")) == [expected]
+}
+
 test "each forbidden move is given its reason" {
   (moves, reason) = each(
     ("AB AC BF AB", "Locked for good"),

@@ -90,6 +90,14 @@ test "near the end a hint knows the result, and it goes with its position" {
     == ["Try HL.", "With best play, Coral wins 8 to 4."]
 }
 
+test "with one slot left and no pulls, there's one move and one position to weigh" {
+  tab = driver.resume_uneven(0, 0, ball.units[..29].map(ball.unit_name).join(" "))
+  expect tab.is_visible("There’s just one move.")
+  ask(tab)
+  expect tab.texts(css(".suggestion, .verdict, dd"))
+    == ["Try KL.", "With best play, Coral wins 7 to 5.", "1", "1", "0"]
+}
+
 test "a hint that arrives after the next move isn't shown" {
   tab = open_game()
   tab.click("Hint")

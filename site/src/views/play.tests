@@ -71,3 +71,21 @@ test "the scores are above the ball on an upright phone, and beside it on a desk
   beside = tab.bounding_box(css(".scores"))
   expect beside.x + beside.width <= tab.bounding_box(the_ball).x
 }
+
+type Placing = above | beside | overlapping
+
+// Where the scores are from the ball, in a window that's 320 high and this wide.
+fn scores_at(tab: BrowserTab, width: Int) -> Placing {
+  tab.resize(width, 320)
+  (scores, picture) = (tab.bounding_box(css(".scores")), tab.bounding_box(the_ball))
+  if scores.y + scores.height <= picture.y { return :above }
+  if scores.x + scores.width <= picture.x { :beside } else { :overlapping }
+}
+
+test "held sideways, a replay has its scores beside the ball in a narrower window than a game does" {
+  tab = resume_game(examples.seven_to_five)
+  expect [500, 540, 568].map(width => scores_at(tab, width)) == [:above, :above, :beside]
+  tab.click("Shelf")
+  tab.click(css(".entry .open"))
+  expect [500, 540, 568].map(width => scores_at(tab, width)) == [:above, :beside, :beside]
+}

@@ -1,3 +1,4 @@
+import json
 import test_tabs { BrowserTab, css, open_tab, wait }
 import ../driver {
   go_to_move, headline, move_count, on_ball, on_map, painted, replay, report, resume_game, the_ball,
@@ -46,6 +47,39 @@ test "a replay opens at its last move, and nothing in it plays or undoes" {
   expect tab.stored(:local, "game") == saved
   tab.click("Back to your game")
   expect (headline(tab), report(tab)) == ("Coral to play", "Indigo inserted KL.")
+}
+
+fn shortcuts_in_rules(tab: BrowserTab) -> List<Text> {
+  tab.click("Rules")
+  labels = tab.texts(css(".keys dt"))
+  tab.click("Close")
+  labels
+}
+
+test "a replay offers neither Enter nor Undo, though the same game did as the person's own" {
+  set_time_limit(120s)
+  tab = open_tab("/")
+  tab.set_frame_rate(10)
+  tab.store(
+    :local,
+    "game",
+    json.fill(
+      `{"setup": {"opponent": "crane", "pulls": {"first": 3, "second": 1}}, "moves": ?}`,
+      examples.units(six_all),
+    ),
+  )
+  expect driver.pulls_left(tab) == ["0 pulls left", "0 pulls left"]
+  expect tab.name_of(the_ball) == "The ball. The arrow keys go from unit to unit, and Enter plays."
+  expect shortcuts_in_rules(tab) == ["Turn the ball over", "Undo", "Hint", "Rules"]
+  tab.click("Shelf")
+  tab.click("Remove")
+  expect tab.is_visible(
+    "A draw, six all, in 38 moves. Pulls: Coral 3, Indigo 1. Its replay and its diagram go with it."
+  )
+  tab.click("Cancel")
+  tab.click(css(".entry .open"))
+  expect tab.name_of(the_ball) == "The ball. The arrow keys go from unit to unit."
+  expect shortcuts_in_rules(tab) == ["Turn the ball over", "Hint", "Rules"]
 }
 
 test "the four buttons and the list go to any position, and the list marks the pulls" {
