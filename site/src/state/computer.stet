@@ -5,7 +5,6 @@ import ../search/opponent
 import ../search/search { Effort, Evaluation }
 import ../shape/solid
 import ./camera
-import ./saving
 import ./session
 
 pub fn think(start: Position, effort: Effort) -> Evaluation {
@@ -21,7 +20,7 @@ pub fn take_turn() {
   start = session.now
   await sleep(600ms)
   good_moves = (await think(start, effort)).good_moves(start)
-  move = saving.newest.choice(good_moves)
+  move = session.choose_for_computer(good_moves)
   camera.point_out(solid.middle(move))
   await sleep(500ms)
   session.play_for_computer(move)

@@ -1,81 +1,97 @@
-// Keeps the game under way in two places. The slot is written at once and heard by every window,
-// but a killed browser can set it back by a minute. A spare copy in a file outlasts that.
-import browser
-import json
+// Keeps the game under way in two places. The main copy is written at once and heard by every
+// window, but a killed browser can set it back by a minute. A spare outlasts that.
 import storage
 import ../record/saved { Saved }
 import ../record/setup { Setup }
 import ../rules/ball { Unit }
+import ./spares { Spare }
 
-const folder = "game/"
+live main_copy = storage.slot("game", Saved {}, on.outside_change: catch_up())
 
-// This has the stamp that the slot was last given. An older page's save leaves it alone, while a
-// crash sets both back together.
+// The stamp that the main copy was last given is noted under this key, for `is_from_older_page`.
 const stamp_key = "game-stamp"
-
-live slot = storage.slot("game", Saved {}, on.outside_change: catch_up())
 
 // The latest save that this window has made or come upon.
 pub var newest = Saved {}
 
-// Until the spare has been read, there's no telling whether the slot is out of date.
+// Until the spares have been read, there's no telling whether the main copy is out of date.
 pub var is_loading = true
 pub var has_no_spare = false
 
 task load {
-  for (_, spare) in await read_spares() { @newest = saved.later(@newest, spare) }
+  for spare in await spares.read_all() { @newest = saved.later(@newest, spare.save) }
   @is_loading = false
   catch_up()
 }
 
-// Takes in what's in the slot, or puts the game back there if the slot has fallen behind.
-pub fn catch_up() {
-  if @is_loading { return }
-  @slot.read_again()
-  found = @slot.found?.playable() else return
-  last_stamp = Storage.get(:local, stamp_key)?.to_int() else 0
-  is_by_older_page = found.stamp == 0 and last_stamp >= @newest.stamp
-  save(if is_by_older_page { next(found.setup, found.moves) } else { saved.later(@newest, found) })
-}
-
+// The save that comes after the newest.
 pub fn next(setup: Setup?, moves: [Unit]) -> Saved {
   @newest.followed_by(setup, moves, Clock.now().ms())
 }
 
-pub fn save(latest: Saved) {
-  if latest != @slot.value {
-    @slot.set(latest)
-    if not @slot.has_failed { _ = Storage.set(:local, stamp_key, "{latest.stamp}") }
+// A new game replaces whatever is there, even a change that another window has only just made.
+pub fn save_new_game(setup: Setup) {
+  catch_up()
+  store(next(setup, []))
+}
+
+// A move or Undo was meant for the game that was showing. So if another window has just changed
+// that game, its change stands, and this gives false.
+pub fn save_unless_overtaken(changed: Saved) -> Bool {
+  seen = @newest
+  catch_up()
+  if @newest != seen { return false }
+  store(changed)
+  true
+}
+
+// Takes in what's in the main copy, or puts the game back there if that has fallen behind.
+pub fn catch_up() {
+  if @is_loading { return }
+  @main_copy.read_again()
+  found = @main_copy.found?.playable() else return
+  if is_from_older_page(found) {
+    store(next(found.setup, found.moves))
+  } else {
+    store(saved.later(@newest, found))
+  }
+}
+
+// An older page gives its saves no stamp, so they would always lose. One that it has just made
+// should win, and one that a crash has brought back shouldn't. The noted stamp tells them apart:
+// an older page leaves it alone, while a crash sets it back along with the main copy.
+fn is_from_older_page(found: Saved) -> Bool {
+  noted_stamp = Storage.get(:local, stamp_key)?.to_int() else 0
+  found.stamp == 0 and noted_stamp >= @newest.stamp
+}
+
+// Makes this the newest save, in this window and in both places.
+fn store(latest: Saved) {
+  if latest != @main_copy.value {
+    @main_copy.set(latest)
+    if not @main_copy.has_failed { _ = Storage.set(:local, stamp_key, "{latest.stamp}") }
   }
 
   if latest != @newest {
     @newest = copy latest
-    write_spare(latest)
+    back_up(latest)
   }
 }
 
-// Each save has a file of its own, so a window that's behind can't write over a later one.
-action write_spare(latest: Saved) {
+action back_up(latest: Saved) {
   overlap if running
 
-  file = File([json.encode(latest)], "game.json")
-  @has_no_spare = not await Storage.set_file("{folder}{latest.stamp}-{latest.moves.size}", file)
+  @has_no_spare = not await spares.write(latest)
   if @has_no_spare { return }
-  for (key, spare) in await read_spares() {
-    if spare.is_before(latest) { _ = await Storage.set_file(key, none) }
-
-    // This window may have written over the slot of one that was further on, and has since closed.
-    if @newest.is_before(spare) { save(saved.later(@newest, spare)) }
-  }
+  found = await spares.read_all()
+  await spares.delete_older(found, than: latest)
+  take_in_later(found)
 }
 
-// A spare that can't be read is left out.
-fn read_spares() -> List<(Text, Saved)> {
-  var spares = List<(Text, Saved)>()
-  for (key, file) in await Storage.files(folder) else [] {
-    text = await Files.read_text(file) else continue
-    spares.push((key, json.try_decode<Saved>(text)?.playable() else continue))
+// This window may have written over the main copy of one that was further on, and has since closed.
+// That window's save is stored and backed up like any other, which ends when no spare is later.
+fn take_in_later(found: [Spare]) {
+  for spare in found {
+    if @newest.is_before(spare.save) { store(saved.later(@newest, spare.save)) }
   }
-
-  spares
 }

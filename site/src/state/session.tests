@@ -119,7 +119,7 @@ fn spare_of(tab: BrowserTab) -> Text {
   "game/{save.stamp}-{save.moves.size}"
 }
 
-test "a damaged slot or spare costs nothing while the other is whole" {
+test "a damaged main copy or spare costs nothing while the other is whole" {
   set_time_limit(120s)
   tab = driver.resume_game("AB")
   insert(tab)

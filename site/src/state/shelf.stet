@@ -30,8 +30,8 @@ pub action keep(played: Finished) {
   put(link.write(played))
 }
 
-// Keeps a game that was found already finished, unless the shelf has had it before.
-pub action adopt(played: Finished) {
+// Unlike `keep`, this leaves a game off if it has been removed.
+pub action keep_if_new(played: Finished) {
   queue if running
 
   key = link.write(played)

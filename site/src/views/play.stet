@@ -3,7 +3,6 @@ import icons { Icon }
 import ../state/advice
 import ../state/camera
 import ../state/computer
-import ../state/saving
 import ../state/session
 import ../state/shown
 import ./board
@@ -14,7 +13,7 @@ import ./scores { Scores }
 pub view Play(on.fold) {
   task answer {
     run while session.is_computers_turn
-    restart on saving.newest
+    restart on session.revision
 
     await computer.take_turn()
   }
