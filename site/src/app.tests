@@ -1,6 +1,6 @@
 import test_tabs { css, wait }
 import ./driver {
-  click_units, headline, look_at, on_ball, open_game, painted, play, point_to, the_ball,
+  headline, look_at, on_ball, open_game, painted, play_on_ball, play_on_map, point_to, the_ball,
 }
 import ./rules/examples
 import ./shape/space { Spot }
@@ -9,14 +9,14 @@ with test_tabs
 
 test "two people insert units, claim a point, and lose it to a pull" {
   tab = open_game()
-  click_units(tab, "AB AE AC AF AD")
+  play_on_ball(tab, "AB AE AC AF AD")
   expect ["AB", "AE", "AD"].map(name => look_at(tab, the_ball, on_ball(name)))
     == [:coral, :indigo, :coral]
   expect tab.texts(css(".total")) == ["1", "0"]
   expect tab.texts(css(".player.first .point")) == ["A"]
   expect headline(tab) == "Indigo to play"
 
-  click_units(tab, "AC")
+  play_on_ball(tab, "AC")
   expect look_at(tab, the_ball, on_ball("AC")) == :blank
   expect tab.texts(css(".total")) == ["0", "0"]
   expect tab.texts(css(".pulls")) == ["3 pulls left", "2 pulls left"]
@@ -41,7 +41,7 @@ test "a double click that closes the rules doesn't play on the map behind them" 
 
 test "a drag carries the unit under the pointer along, and plays nothing" {
   tab = open_game()
-  click_units(tab, "AC")
+  play_on_ball(tab, "AC")
   goal = on_ball("AC") + Spot { x: 0.8 }
   tab.pointer_down()
   point_to(tab, the_ball, goal)
@@ -56,26 +56,25 @@ test "a right click or an interrupted touch plays nothing, and the next click do
   tab = open_game()
   point_to(tab, the_ball, on_ball("AB"))
   tab.right_click(the_ball)
-  (x, y) = driver.pixel(tab, the_ball, on_ball("AB"))
-  tab.finger_down(the_ball, x, y)
+  driver.touch_at(tab, the_ball, on_ball("AB"))
   tab.cancel_touch()
   expect headline(tab) == "Coral to play"
-  click_units(tab, "AB")
+  play_on_ball(tab, "AB")
   expect headline(tab) == "Indigo to play"
 }
 
 test "the map shows both sides, and a click on it brings that unit round" {
   tab = open_game()
-  play(tab, "AB KL GH CG")
+  play_on_map(tab, "AB KL GH CG")
   expect (painted(tab, :coral), painted(tab, :indigo)) == ("AB GH", "CG KL")
-  play(tab, "AB")
+  play_on_map(tab, "AB")
   expect look_at(tab, the_ball, Spot {}) == :coral
   expect headline(tab) == "Coral to play"
 }
 
 test "a locked unit can't be pulled" {
   tab = open_game()
-  play(tab, "AB AC BF AB")
+  play_on_map(tab, "AB AC BF AB")
   expect painted(tab, :coral) == "AB BF"
   expect headline(tab) == "Indigo to play"
 }

@@ -58,12 +58,25 @@ pub fn texts_of(tab: BrowserTab) -> Texts {
 // Whose turn it is, the last move, the pulls and every slot.
 pub fn game_in(tab: BrowserTab) -> List<Text> { tab.texts(css(".news, .pulls, option")) }
 
-// Plays in the first empty slot.
-pub fn insert(tab: BrowserTab) {
-  empty = tab.texts(css("option")).first_where(it => it.ends_with("empty")) else panic("no slot")
-  tab.type("Unit to inspect", empty)
-  tab.click("Insert {empty[..2]}")
+// The names of the empty slots, in alphabetical order.
+pub fn empty_slots(tab: BrowserTab) -> List<Text> {
+  tab.texts(css("option")).filter_map(option => option.strip_suffix(": empty")?.text())
 }
+
+// Plays in the first empty slot, by the inspector's list and button.
+pub fn insert(tab: BrowserTab) {
+  name = empty_slots(tab)[0]
+  tab.type("Unit to inspect", "{name}: empty")
+  tab.click("Insert {name}")
+}
+
+pub fn ask_for_hint(tab: BrowserTab) {
+  tab.click("Hint")
+  wait(1s)
+}
+
+// The hint's suggestion, its verdict and then its three figures, or nothing if none is showing.
+pub fn hint(tab: BrowserTab) -> List<Text> { tab.texts(css(".suggestion, .verdict, dd")) }
 
 // Puts a game on the shelf, as another tab would.
 pub fn shelve(tab: BrowserTab, link: Str, place: Int = 1) {
@@ -123,20 +136,46 @@ pub fn click_at(tab: BrowserTab, target: Str, spot: Spot) {
   tab.pointer_up()
 }
 
-pub fn click_units(tab: BrowserTab, names: Str) {
+// Puts a finger down, and leaves it there.
+pub fn touch_at(tab: BrowserTab, target: Str, spot: Spot) {
+  (x, y) = pixel(tab, target, spot)
+  tab.finger_down(target, x, y)
+}
+
+pub fn tap_at(tab: BrowserTab, target: Str, spot: Spot) {
+  (x, y) = pixel(tab, target, spot)
+  tap_pixel(tab, target, x, y)
+}
+
+pub fn tap_pixel(tab: BrowserTab, target: Str, x: F64, y: F64) {
+  tab.finger_down(target, x, y)
+  tab.finger_up()
+}
+
+// The ball mustn't have been turned, and the units have to be on its near side.
+pub fn play_on_ball(tab: BrowserTab, names: Str) {
   for name in names.words() {
     click_at(tab, the_ball, on_ball(name))
     wait(700ms)
   }
 }
 
-pub fn play(tab: BrowserTab, names: Str) {
+// This reaches any unit, and turns the ball to each.
+pub fn play_on_map(tab: BrowserTab, names: Str) {
   for name in names.words() {
     click_at(tab, the_map, on_map(name))
     wait(1s)
   }
 
   tab.hover(css("h1"))
+}
+
+// The unit in the middle of the ball, as the inspector names it when the pointer is there.
+pub fn in_front(tab: BrowserTab) -> Text {
+  point_to(tab, the_ball, Spot {})
+  name = tab.value("Unit to inspect")
+  tab.hover(css("h1"))
+  name
 }
 
 pub fn is_inside(box: BoundingBox, width: Int, height: Int) -> Bool {

@@ -1,5 +1,5 @@
 import test_tabs { BrowserTab, css, wait }
-import ../driver { on_ball, on_map, report, resume_game, the_ball, the_map }
+import ../driver { ask_for_hint, hint, on_ball, on_map, report, resume_game, the_ball, the_map }
 import ../rules/examples
 
 with test_tabs
@@ -8,9 +8,9 @@ test "a hint that arrives after a unit is chosen doesn't take its place" {
   tab = resume_game(examples.six_slots_left)
   tab.press("h")
   tab.press_in(the_ball, "down")
-  expect tab.value("Unit to inspect") == "DE" and tab.count(css(".suggestion")) == 0
+  expect tab.value("Unit to inspect") == "DE" and hint(tab) == []
   wait(1s)
-  expect tab.texts(css(".suggestion")) == ["Try BG."]
+  expect hint(tab)[0] == "Try BG."
   tab.press("enter")
   expect report(tab).starts_with("Coral inserted DE")
 }
@@ -18,14 +18,8 @@ test "a hint that arrives after a unit is chosen doesn't take its place" {
 // Each of these comes in two halves: choosing a unit, and then playing it.
 type Way = arrows | list | finger_on_ball | finger_on_map | slow_click | slow_tap
 
-fn touch(tab: BrowserTab, target: Str, name: Str) {
-  (x, y) = driver.pixel(tab, target, if target == the_ball { on_ball(name) } else { on_map(name) })
-  tab.finger_down(target, x, y)
-}
-
 fn tap_on(tab: BrowserTab, target: Str, name: Str) {
-  touch(tab, target, name)
-  tab.finger_up()
+  driver.tap_at(tab, target, if target == the_ball { on_ball(name) } else { on_map(name) })
 }
 
 fn choose_de(tab: BrowserTab, way: Way) {
@@ -38,7 +32,7 @@ fn choose_de(tab: BrowserTab, way: Way) {
       driver.point_to(tab, the_ball, on_ball("DE"))
       tab.pointer_down()
     }
-    :slow_tap => touch(tab, the_ball, "DE")
+    :slow_tap => driver.touch_at(tab, the_ball, on_ball("DE"))
   }
 }
 
@@ -62,9 +56,9 @@ test "however a unit is chosen while a hint is on its way, that's the unit that'
   tab = resume_game(examples.six_slots_left)
   tab.press("h")
   choose_de(tab, way)
-  expect tab.count(css(".suggestion")) == 0
+  expect hint(tab) == []
   wait(1s)
-  expect tab.texts(css(".suggestion")) == ["Try BG."]
+  expect hint(tab)[0] == "Try BG."
   play_de(tab, way)
   expect report(tab).starts_with("Coral inserted DE")
 }
@@ -74,8 +68,7 @@ test "a hint does replace a unit that was chosen before it was asked for" {
   way = each(Way.arrows, Way.list, Way.finger_on_ball, Way.finger_on_map)
   tab = resume_game(examples.six_slots_left)
   choose_de(tab, way)
-  tab.click("Hint")
-  wait(1s)
+  ask_for_hint(tab)
   expect tab.value("Unit to inspect") == "BG"
 }
 

@@ -61,8 +61,7 @@ test "a whole game can be played against the computer" {
   tab = open_game(against: "Crane steady")
   tab.set_frame_rate(2)
   while headline(tab) == "Your turn" {
-    slot = tab.texts(css("option")).first_where(it => it.ends_with("empty")) else panic("no slot")
-    driver.play(tab, slot[..2])
+    driver.play_on_map(tab, driver.empty_slots(tab)[0])
     wait(1s)
   }
 

@@ -25,11 +25,11 @@ test "the end names the winner and each side's points" {
 
 test "one move can claim two points, and a pull can free them both" {
   tab = resume_game("AC KL AD GH BG IJ BK HI")
-  driver.play(tab, "AB")
+  driver.play_on_map(tab, "AB")
   expect report(tab) == "Coral inserted AB, which claimed points A and B."
   expect tab.texts(css(".total")) == ["2", "0"]
   expect tab.texts(css(".second .claims")) == ["No points yet"]
-  driver.play(tab, "AB")
+  driver.play_on_map(tab, "AB")
   expect report(tab) == "Indigo pulled out AB, which freed points A and B."
   expect tab.texts(css(".claims")) == ["No points yet", "No points yet"]
   expect tab.texts(css(".prospects")) == ["Nothing can go back in here until next turn."]

@@ -9,7 +9,7 @@ with test_tabs
 test "a game outlasts a reload, and Undo takes it back a move at a time" {
   tab = open_game()
   expect tab.is_disabled("Undo")
-  driver.play(tab, "AB KL KL")
+  driver.play_on_map(tab, "AB KL KL")
   tab.reload()
   expect (painted(tab, :coral), painted(tab, :indigo)) == ("AB", "")
   tab.click("Undo")
@@ -19,7 +19,7 @@ test "a game outlasts a reload, and Undo takes it back a move at a time" {
 
 test "a new game's choices change nothing until it's started" {
   tab = open_game()
-  driver.play(tab, "AB")
+  driver.play_on_map(tab, "AB")
   for (button, expected) in [
     ("Back to your game", "Indigo to play"), ("Start over", "Rose to play"),
   ] {
@@ -33,8 +33,8 @@ test "a new game's choices change nothing until it's started" {
 test "two tabs play one game" {
   tab = open_game()
   other = open_tab("/")
-  driver.play(tab, "AB")
-  driver.play(other, "KL")
+  driver.play_on_map(tab, "AB")
+  driver.play_on_map(other, "KL")
   expect (painted(tab, :coral), painted(tab, :indigo)) == ("AB", "KL")
 }
 
@@ -42,7 +42,7 @@ test "a save that pulls a locked unit is cut off there, and play goes on" {
   tab = open_blank_tab()
   tab.store(:local, "game", `{"setup":{"opponent":"friend"},"moves":[0,1,6,0,29]}`)
   tab.visit("/")
-  driver.play(tab, "GH")
+  driver.play_on_map(tab, "GH")
   expect (painted(tab, :coral), painted(tab, :indigo)) == ("AB BF", "AC GH")
 }
 
@@ -56,7 +56,7 @@ test "a save that can't be read leads to the welcome screen" {
 test "the game can be played when nothing can be saved" {
   tab = open_game()
   tab.set_storage_full(true)
-  driver.play(tab, "AB KL")
+  driver.play_on_map(tab, "AB KL")
   expect (painted(tab, :coral), painted(tab, :indigo)) == ("AB", "KL")
 }
 

@@ -1,6 +1,6 @@
 import json
 import test_tabs { BrowserTab, css, in_row, open_blank_tab, open_tab, role, wait }
-import ../driver { entries, headline, play, resume_game, shelve }
+import ../driver { entries, headline, play_on_map, resume_game, shelve }
 import ../rules/examples { five_to_seven, seven_to_five, six_all }
 
 with test_tabs
@@ -25,11 +25,11 @@ fn take_off(tab: BrowserTab, result: Str) {
 test "each game is shelved as it finishes, and one that's finished again keeps its place" {
   set_time_limit(120s)
   tab = resume_game(all_but_last(six_all))
-  play(tab, "BK")
+  play_on_map(tab, "BK")
   tab.click("Undo")
-  play(tab, "BF BK BF")
+  play_on_map(tab, "BF BK BF")
   for _ in 0..3 { tab.click("Undo") }
-  play(tab, "BK")
+  play_on_map(tab, "BK")
   expect headline(tab) == "A draw, six all"
   tab.click("New game")
   tab.click("Start over")
@@ -52,7 +52,7 @@ test "an older page's finished game is shelved, and once removed stays off until
   tab.click("Back to your game")
   expect headline(tab) == "Coral wins, 7 to 5"
   tab.click("Undo")
-  play(tab, "KL")
+  play_on_map(tab, "KL")
   expect look(tab) == just_w
 }
 
@@ -106,7 +106,7 @@ test "one tab's finish and another's removal both stand, in both tabs" {
   other = open_tab("/")
   expect look(other) == just_d
   other.click("Remove")
-  play(tab, "KL")
+  play_on_map(tab, "KL")
   other.click("Remove it")
   expect entries(other) == just_w and look(tab) == just_w
 
@@ -119,7 +119,7 @@ test "one tab's finish and another's removal both stand, in both tabs" {
 test "a last move that loses to another tab's change shelves nothing" {
   tab = resume_game(all_but_last(seven_to_five))
   tab.store(:local, "game", driver.saved_game(six_all), is_heard: false)
-  play(tab, "KL")
+  play_on_map(tab, "KL")
   expect headline(tab) == "A draw, six all" and look(tab) == just_d
 }
 
@@ -128,11 +128,11 @@ test "the page says when a game can't be stored, and stores it with the next" {
   tab = resume_game(all_but_last(six_all))
   expect tab.count(css(".unsaved")) == 0
   tab.set_storage_full(true)
-  play(tab, "BK")
+  play_on_map(tab, "BK")
   expect tab.has_text(css(".unsaved"), "couldn’t store your shelf")
   tab.set_storage_full(false)
   tab.click("Undo")
-  play(tab, "BF BK BF")
+  play_on_map(tab, "BF BK BF")
   expect tab.count(css(".unsaved")) == 0
   tab.reload()
   expect look(tab) == just_e + just_d
@@ -145,13 +145,13 @@ test "one notice tells of the shelf and of the spare, each for as long as it isn
   no_spare = "Your game has no spare copy, so a crash could lose its latest moves."
   tab = resume_game(all_but_last(seven_to_five))
   tab.set_storage_full(true)
-  play(tab, "KL")
+  play_on_map(tab, "KL")
   expect headline(tab) == "Coral wins, 7 to 5"
   expect tab.texts(css(".unsaved")) == ["{no_shelf} {no_spare}"]
   tab.set_storage_full(false)
   tab.click("Undo")
   expect tab.texts(css(".unsaved")) == [no_shelf]
-  play(tab, "KL")
+  play_on_map(tab, "KL")
   expect tab.count(css(".unsaved")) == 0
   tab.reload()
   expect look(tab) == just_w
@@ -169,7 +169,7 @@ test "a damaged entry costs only that entry" {
   tab.reload()
   expect look(tab) == just_d
   tab.click("Back to your game")
-  play(tab, "KL")
+  play_on_map(tab, "KL")
   tab.reload()
   expect look(tab) == just_w + just_d
 }
@@ -185,7 +185,7 @@ test "the same moves with other pulls are another game, whose replay and link ha
   set_time_limit(120s)
   tab = driver.resume_uneven(3, 1, all_but_last(six_all))
   shelve(tab, examples.link(six_all))
-  play(tab, "BK")
+  play_on_map(tab, "BK")
   tab.click("New game")
   tab.click("Start over")
   tab.reload()

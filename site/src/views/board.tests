@@ -87,8 +87,7 @@ const the_page = css("html")
 
 fn press_at(tab: BrowserTab, x: F64, y: F64, is_finger: Bool) {
   if is_finger {
-    tab.finger_down(the_page, x, y)
-    tab.finger_up()
+    driver.tap_pixel(tab, the_page, x, y)
   } else {
     tab.point_at(the_page, x, y)
     tab.pointer_down()

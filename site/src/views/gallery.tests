@@ -73,8 +73,7 @@ test "pressing Remove twice doesn't answer its own question" {
   } else {
     for button in ["Remove", "Remove it"] {
       box = tab.bounding_box(button)
-      tab.finger_down(button, asking.x + 15.0 - box.x, asking.y + 28.0 - box.y)
-      tab.finger_up()
+      driver.tap_pixel(tab, button, asking.x + 15.0 - box.x, asking.y + 28.0 - box.y)
     }
   }
 

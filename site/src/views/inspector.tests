@@ -1,5 +1,7 @@
 import test_tabs { BrowserTab, css, role, wait }
-import ../driver { headline, look_at, on_ball, on_map, open_game, painted, play, the_ball, the_map }
+import ../driver {
+  headline, in_front, look_at, on_ball, on_map, open_game, painted, play_on_map, the_ball, the_map,
+}
 import ../rules/examples
 import ../shape/space { Spot }
 
@@ -7,7 +9,7 @@ with test_tabs
 
 test "pointing at a unit says what it waits for, and how its two points stand" {
   tab = open_game()
-  play(tab, "AB AC AD")
+  play_on_map(tab, "AB AC AD")
   driver.point_to(tab, the_map, on_map("AB"))
   expect tab.texts(css(".prospects")) == ["It locks once BF is in."]
   expect tab.is_visible(role(:img, "A: 2 Coral, 1 Indigo"))
@@ -36,7 +38,7 @@ test "each forbidden move is given its reason" {
     ("AB AB KL KL AB AB KL KL", "No pulls left"),
   )
   tab = driver.resume_game(moves[..moves.size - 2])
-  play(tab, moves[moves.size - 2..])
+  play_on_map(tab, moves[moves.size - 2..])
   expect tab.is_disabled(reason)
 }
 
@@ -55,10 +57,8 @@ test "a unit on the far side can be picked from the list, and turned away again"
 test "a finger's first tap inspects, and its second plays" {
   (target, spot) = each((the_ball, on_ball("AB")), (the_map, on_map("AB")))
   tab = open_game()
-  (x, y) = driver.pixel(tab, target, spot)
   for expected in ["Coral to play", "Indigo to play"] {
-    tab.finger_down(target, x, y)
-    tab.finger_up()
+    driver.tap_at(tab, target, spot)
     expect headline(tab) == expected and tab.value("Unit to inspect") == "AB"
   }
 }
@@ -73,14 +73,6 @@ test "the keyboard alone can turn the ball and play" {
   wait(1s)
   expect painted(tab, :coral) == expected and tab.value("Unit to inspect") == expected
   expect look_at(tab, the_ball, Spot {}) == :coral
-}
-
-// The unit in the middle of the ball, as the inspector names it when the pointer is there.
-fn in_front(tab: BrowserTab) -> Text {
-  driver.point_to(tab, the_ball, Spot {})
-  name = tab.value("Unit to inspect")
-  tab.hover(css("h1"))
-  name
 }
 
 test "the list brings each of the thirty to the front, even on a finished ball" {

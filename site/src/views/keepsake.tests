@@ -1,5 +1,5 @@
 import test_tabs { BrowserTab, css, open_tab, wait }
-import ../driver { entries, headline, move_count, report, resume_game }
+import ../driver { ask_for_hint, entries, headline, hint, move_count, report, resume_game }
 import ../rules/examples { seven_to_five, six_all }
 
 with test_tabs
@@ -115,10 +115,8 @@ test "a link's cards, hints and count of moves go by its own pulls, and not the 
   expect driver.hands(tab) == [(1, 0), (0, 0)]
   expect tab.is_visible("There are 29 moves, but turn the ball and only 15 differ.")
   driver.go_to_move(tab, 26)
-  tab.click("Hint")
-  wait(1s)
-  expect tab.texts(css(".suggestion, .verdict"))
-    == ["Try pulling out BK.", "With best play, Coral wins 7 to 5."]
+  ask_for_hint(tab)
+  expect hint(tab)[..2] == ["Try pulling out BK.", "With best play, Coral wins 7 to 5."]
   tab.click("Back to your game")
   expect driver.pulls_left(tab) == ["2 pulls left", "3 pulls left"]
 }

@@ -1,5 +1,5 @@
-import test_tabs { BrowserTab, css, wait }
-import ../driver { open_game, resume_game }
+import test_tabs
+import ../driver { ask_for_hint, hint, open_game, resume_game }
 import ../rules/examples
 
 with test_tabs
@@ -49,17 +49,12 @@ test "a suggestion's words mean just its moves, in order" (choices: [u8; 6], pic
   expect meant == moves.map(move => (move, pulls.has(move)))
 }
 
-fn ask(tab: BrowserTab) {
-  tab.click("Hint")
-  wait(1s)
-}
-
 test "the panel counts moves, and turned copies as one" {
   tab = open_game()
   expect tab.is_visible("There are 30 moves, but turn the ball and they’re all the same.")
-  driver.play(tab, "AB")
+  driver.play_on_map(tab, "AB")
   expect tab.is_visible("There are 30 moves, but turn the ball and only 16 differ.")
-  driver.play(tab, "AC")
+  driver.play_on_map(tab, "AC")
   expect tab.is_visible("There are 29 moves, and no two are turned copies.")
 }
 
@@ -68,10 +63,9 @@ test "two games that differ by a turn show the same evaluation" {
 
   // The second is the first, moved from point A to point L.
   (one, other) = (resume_game("AB AC AD"), resume_game("KL JL IL", browser: "other"))
-  ask(one)
-  ask(other)
-  expect one.count(css(".verdict, dd")) == 4
-  expect one.texts(css(".verdict, dd")) == other.texts(css(".verdict, dd"))
+  ask_for_hint(one)
+  ask_for_hint(other)
+  expect hint(one).size == 5 and hint(one)[1..] == hint(other)[1..]
 }
 
 test "near the end a hint knows the result, and it goes with its position" {
@@ -79,37 +73,33 @@ test "near the end a hint knows the result, and it goes with its position" {
   // has seven points, and KL would be its third unit at K.
   no_pulls = "KL KL JL JL IL IL AB KL KL JL JL IL IL"
   tab = resume_game(no_pulls + " " + examples.seven_to_five[3..28 * 3])
-  ask(tab)
-  expect tab.texts(css(".suggestion, .verdict"))
-    == ["Try KL.", "With best play, Coral wins 8 to 4."]
-  expect tab.texts(css("dd")) == ["2", "6", "0"]
+  ask_for_hint(tab)
+  expect hint(tab)[..2] == ["Try KL.", "With best play, Coral wins 8 to 4."]
+  expect hint(tab)[2..] == ["2", "6", "0"]
   tab.click("Insert KL")
-  expect tab.count(css(".verdict")) == 0
-  ask(tab)
-  expect tab.texts(css(".suggestion, .verdict"))
-    == ["Try HL.", "With best play, Coral wins 8 to 4."]
+  expect hint(tab) == []
+  ask_for_hint(tab)
+  expect hint(tab)[..2] == ["Try HL.", "With best play, Coral wins 8 to 4."]
 }
 
 test "with one slot left and no pulls, there's one move and one position to weigh" {
   tab = driver.resume_uneven(0, 0, ball.units[..29].map(ball.unit_name).join(" "))
   expect tab.is_visible("There’s just one move.")
-  ask(tab)
-  expect tab.texts(css(".suggestion, .verdict, dd"))
-    == ["Try KL.", "With best play, Coral wins 7 to 5.", "1", "1", "0"]
+  ask_for_hint(tab)
+  expect hint(tab) == ["Try KL.", "With best play, Coral wins 7 to 5.", "1", "1", "0"]
 }
 
 test "a hint that arrives after the next move isn't shown" {
   tab = open_game()
   tab.click("Hint")
-  driver.play(tab, "GH")
-  expect tab.count(css(".verdict")) == 0 and tab.value("Unit to inspect") == "GH"
+  driver.play_on_map(tab, "GH")
+  expect hint(tab) == [] and tab.value("Unit to inspect") == "GH"
 }
 
-// What a hint says after these moves: its suggestion, its verdict and then its three figures.
 fn hint_after(moves: Str, browser: Str = "tab") -> List<Text> {
   tab = resume_game(moves, browser: browser)
-  ask(tab)
-  tab.texts(css(".suggestion, .verdict, dd"))
+  ask_for_hint(tab)
+  hint(tab)
 }
 
 test "an endgame with no turned copies counts none, whichever way the ball is turned" {
@@ -152,8 +142,8 @@ test "a hint goes by the pulls that each player has" {
   )
   moves = "AC AB JL AD DH AF IL EJ BF DI KL DE JK GL FJ FK HI GK BC EF HL AE IJ BK CH GH"
   tab = driver.resume_uneven(first, second, moves)
-  ask(tab)
-  expect tab.texts(css(".suggestion, .verdict")) == [suggested, foreseen]
+  ask_for_hint(tab)
+  expect hint(tab)[..2] == [suggested, foreseen]
 }
 
 test "a hint says when its move is a pull" {

@@ -1,20 +1,13 @@
 import json
 import test_tabs { BrowserTab, css, open_tab, wait }
 import ../driver {
-  go_to_move, headline, move_count, on_ball, on_map, painted, replay, report, resume_game, the_ball,
-  the_map,
+  ask_for_hint, go_to_move, headline, hint, in_front, move_count, painted, replay, report,
+  resume_game, the_ball,
 }
 import ../rules/examples { seven_to_five, six_all }
 import ../shape/space { Spot }
 
 with test_tabs
-
-fn in_front(tab: BrowserTab) -> Text {
-  driver.point_to(tab, the_ball, Spot {})
-  name = tab.value("Unit to inspect")
-  tab.hover(css("h1"))
-  name
-}
 
 test "a replay opens at its last move, and nothing in it plays or undoes" {
   set_time_limit(120s)
@@ -29,14 +22,9 @@ test "a replay opens at its last move, and nothing in it plays or undoes" {
 
   // AB would be a pull in the person's own game, and CD an insert.
   for name in ["CD", "AB"] {
-    driver.play(tab, name)
+    driver.play_on_map(tab, name)
     driver.click_at(tab, the_ball, Spot {})
-    (x, y) = driver.pixel(tab, the_ball, Spot {})
-    for _ in 0..2 {
-      tab.finger_down(the_ball, x, y)
-      tab.finger_up()
-    }
-
+    for _ in 0..2 { driver.tap_at(tab, the_ball, Spot {}) }
     tab.press_in(the_ball, "enter")
     tab.press("u")
     expect tab.value("Unit to inspect") == name
@@ -174,7 +162,7 @@ test "a replay stays where it is while another tab finishes a game" {
   go_to_move(tab, 15)
   other = driver.open_game()
   other.store(:local, "game", driver.saved_game(seven_to_five[..29 * 3]))
-  driver.play(other, "KL")
+  driver.play_on_map(other, "KL")
   expect (move_count(tab), report(tab)) == ("Move 15 of 38", "Coral pulled out BF.")
   other.click("Shelf")
   tab.click("Shelf")
@@ -184,22 +172,18 @@ test "a replay stays where it is while another tab finishes a game" {
   expect driver.entries(other) == driver.entries(tab)
 }
 
-fn hint(tab: BrowserTab) -> List<Text> { tab.texts(css(".suggestion, .verdict, dd")) }
-
 test "a hint in a replay is the one from play, and shows only at its own position" {
   set_time_limit(180s)
   tab = resume_game("AB KL")
   replay(tab, six_all)
   expect tab.is_disabled("Hint")
   go_to_move(tab, 37)
-  tab.click("Hint")
-  wait(1s)
+  ask_for_hint(tab)
   expect hint(tab) == ["Try pulling out BF.", "With best play, Indigo wins 7 to 5.", "5", "17", "0"]
   tab.click("Previous")
   expect hint(tab) == []
   tab.click("First")
-  tab.click("Hint")
-  wait(1s)
+  ask_for_hint(tab)
   expect hint(tab)[0] == "Try AB. 29 others are as good."
     and hint(tab)[2..] == ["7", "400,053", "1,448"]
   tab.click("Next")
@@ -212,8 +196,7 @@ test "a hint in a replay is the one from play, and shows only at its own positio
 test "a hint works on the computer's turn, in the replay's papers, and each game keeps its own" {
   set_time_limit(120s)
   tab = resume_game(six_all[..37 * 3])
-  tab.click("Hint")
-  wait(1s)
+  ask_for_hint(tab)
   replay(tab, six_all, setup: "rose-dragon-first")
   go_to_move(tab, 37)
   expect hint(tab) == []

@@ -1,5 +1,5 @@
 import test_tabs { BrowserTab, css, open_blank_tab, open_tab, wait }
-import ../driver { hands, headline, painted, play, pulls_left, report }
+import ../driver { ask_for_hint, hands, headline, hint, painted, play_on_map, pulls_left, report }
 
 with test_tabs
 
@@ -30,9 +30,9 @@ test "a player who's given one pull has one hand, can't pull twice, and gets it 
   tab.click("Start folding")
   expect pulls_left(tab) == ["1 pull left", "3 pulls left"] and hands(tab) == [(1, 0), (3, 0)]
 
-  play(tab, "AB KL KL GH")
+  play_on_map(tab, "AB KL KL GH")
   expect pulls_left(tab) == ["0 pulls left", "3 pulls left"] and hands(tab) == [(1, 1), (3, 0)]
-  play(tab, "GH")
+  play_on_map(tab, "GH")
   expect report(tab) == "Indigo inserted GH." and tab.is_disabled("No pulls left")
 
   for _ in 0..4 { tab.click("Undo") }
@@ -44,7 +44,7 @@ test "a player who's given none has no hands, and no pull is counted among their
   tab = open_welcome()
   tab.click("0 pulls for Indigo")
   tab.click("Start folding")
-  play(tab, "AB AB")
+  play_on_map(tab, "AB AB")
   expect report(tab) == "Coral inserted AB." and tab.is_disabled("No pulls left")
   expect pulls_left(tab) == ["3 pulls left", "0 pulls left"] and hands(tab) == [(3, 0), (0, 0)]
   expect tab.is_visible("There are 29 moves, but turn the ball and only 15 differ.")
@@ -74,20 +74,19 @@ test "the numbers stay with first and second, and a computer that's given none n
   expect tab.has_text(css(".rules"), "Amber gets 0 pulls and Teal gets 2 pulls.")
   tab.click("Close")
   for _ in 0..10 {
-    slot = tab.texts(css("option")).first_where(it => it.ends_with("empty")) else panic("no slot")
-    play(tab, slot[..2])
+    play_on_map(tab, driver.empty_slots(tab)[0])
     wait(1s)
     expect headline(tab) == "Your turn" and report(tab).starts_with("{name} inserted ")
   }
 
-  expect tab.texts(css("option")).count(it => it.ends_with("empty")) == 9
+  expect driver.empty_slots(tab).size == 9
 }
 
 test "the numbers outlast a reload, and new ones change nothing until the game is started" {
   set_time_limit(120s)
   tab = open_welcome()
   for label in ["2 pulls for Coral", "1 pull for Indigo", "Start folding"] { tab.click(label) }
-  play(tab, "AB AB")
+  play_on_map(tab, "AB AB")
   tab.reload()
   expect pulls_left(tab) == ["2 pulls left", "0 pulls left"]
   for (button, first, second) in [("Back to your game", 2, 0), ("Start over", 3, 3)] {
@@ -110,23 +109,21 @@ test "an older page's game began with three each, and three each is hinted as it
   tab.click("New game")
   expect chosen(tab) == three_for_both
   tab.click("Start over")
-  tab.click("Hint")
-  wait(1s)
-  expect tab.texts(css(".suggestion, dd"))
-    == ["Try AB. 29 others are as good.", "7", "400,053", "1,448"]
+  ask_for_hint(tab)
+  expect hint(tab)[0] == "Try AB. 29 others are as good."
+  expect hint(tab)[2..] == ["7", "400,053", "1,448"]
 }
 
 test "a game that another tab starts brings its pulls, and drops a hint that was about others" {
   set_time_limit(120s)
   tab = driver.resume_uneven(0, 0, "")
-  tab.click("Hint")
-  wait(1s)
-  expect tab.count(css(".verdict")) == 1
+  ask_for_hint(tab)
+  expect hint(tab).size == 5
   other = open_tab("/")
   for label in ["New game", "1 pull for Indigo", "Start folding"] { other.click(label) }
-  expect tab.count(css(".verdict")) == 0
-  play(other, "AB")
-  play(tab, "AB")
+  expect hint(tab) == []
+  play_on_map(other, "AB")
+  play_on_map(tab, "AB")
   expect hands(tab) == [(0, 0), (1, 1)] and hands(other) == hands(tab)
 }
 
