@@ -1,5 +1,5 @@
 // Steps and questions that the page tests share.
-import json
+import json { Json }
 import test_tabs { BoundingBox, BrowserTab, TestColor, css, open_blank_tab, open_tab, wait }
 import ./record/shelving { Entry }
 import ./rules/ball
@@ -20,27 +20,42 @@ pub fn open_game(against: Str = "A friend on this screen") -> BrowserTab {
   tab
 }
 
-pub fn saved_game(moves: Str, against: Str = "friend") -> Text {
-  json.fill(`{"setup": {"opponent": ?}, "moves": ?}`, against, examples.units(moves))
-}
+// These don't use the page's own types, so a change to those can't change what the tests store.
+data SavedPulls is Json { first: Int, second: Int }
+data SavedSetup is Json { opponent: Text, seat: Text?, papers: Text?, pulls: SavedPulls? }
 
-// Opens a saved game between friends, which began with these pulls.
-pub fn resume_uneven(first: Int, second: Int, moves: Str) -> BrowserTab {
-  saved = json.fill(
-    `{"setup": {"opponent": "friend", "pulls": {"first": ?, "second": ?}}, "moves": ?}`,
-    first,
-    second,
-    examples.units(moves),
-  )
-  open_saved(saved, "tab")
+// A save as an older page wrote it. It has no stamp, and leaves out the choices that aren't given.
+pub fn saved_game(
+  moves: Str,
+  against: Str = "friend",
+  seat: Str? = none,
+  papers: Str? = none,
+  pulls: (Int, Int)? = none,
+) -> Text {
+  numbers = pulls.map(((first, second)) => SavedPulls { first, second })
+  setup = SavedSetup {
+    opponent: against,
+    seat: seat?.text(),
+    papers: papers?.text(),
+    pulls: numbers,
+  }
+
+  json.fill(`{"setup": ?, "moves": ?}`, setup, examples.units(moves))
 }
 
 // Opens a saved game, which is quicker than playing up to it.
-pub fn resume_game(moves: Str, against: Str = "friend", browser: Str = "tab") -> BrowserTab {
-  open_saved(saved_game(moves, against: against), browser)
+pub fn resume_game(
+  moves: Str,
+  against: Str = "friend",
+  seat: Str? = none,
+  pulls: (Int, Int)? = none,
+  browser: Str = "tab",
+) -> BrowserTab {
+  open_saved(saved_game(moves, against: against, seat: seat, pulls: pulls), browser: browser)
 }
 
-fn open_saved(saved: Str, browser: Str) -> BrowserTab {
+// Opens the page with this text as its saved game, whatever the text is.
+pub fn open_saved(saved: Str, browser: Str = "tab") -> BrowserTab {
   tab = open_blank_tab(browser: browser)
   tab.store(:local, "game", saved)
   tab.visit("/")

@@ -1,4 +1,4 @@
-import ../rules/examples { seven_to_five, units }
+import ../rules/examples { all_but_last, first_moves, seven_to_five, units, without_first }
 
 test "a link has the first paper, the opponent, the person's side and the moves" {
   chosen = Setup { papers: :kingfisher, opponent: :crane, seat: :second }
@@ -21,11 +21,11 @@ test "side doesn't count between friends" {
 
 test "a link with a wrong move, or too few or too many, is refused whole" {
   moves = each(
-    seven_to_five[..29 * 3 - 1].text(),
+    all_but_last(seven_to_five),
     seven_to_five + " AB",
-    seven_to_five[..7 * 3] + "AB " + seven_to_five[7 * 3..] + " AB",
-    "AB AL " + seven_to_five[3..],
-    "BA " + seven_to_five[3..],
+    "{first_moves(seven_to_five, 7)} AB {without_first(seven_to_five, 7)} AB",
+    "AB AL {without_first(seven_to_five, 1)}",
+    "BA {without_first(seven_to_five, 1)}",
     seven_to_five.lower_ascii(),
     seven_to_five + " ",
     seven_to_five + " é",

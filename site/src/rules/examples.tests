@@ -25,23 +25,32 @@ pub fn wandered(choices: [u8]) -> Position {
   reached
 }
 
+pub fn first_moves(game: Str, count: Int) -> Text { game.words().list()[..count].join(" ") }
+
+pub fn without_first(game: Str, count: Int) -> Text { game.words().list()[count..].join(" ") }
+
+pub fn all_but_last(game: Str) -> Text { first_moves(game, units(game).size - 1) }
+
 // A whole game. The first player takes A, B, C, D, E, F and G, and so wins by 7 to 5.
 pub const seven_to_five =
   "AB AE AC AF AD BF BC BK BG CH CG CD DE DH DI GH EF EI EJ GL FJ HI FK JL " + "GK IJ IL JK HL KL"
 
-// The same ball, but with every pull spent and KL still empty, so the second player must fill it.
-pub const one_slot_left = "KL KL JL JL IL IL AB KL KL JL JL IL IL " + seven_to_five[3..29 * 3]
+// Each player spends all three pulls, which leaves only AB in, with Indigo to play.
+pub const every_pull_spent = "KL KL JL JL IL IL AB KL KL JL JL IL IL"
+
+// The ball of `seven_to_five`, but with every pull spent and KL left for Indigo to fill.
+pub const one_slot_left = "{every_pull_spent} {without_first(all_but_last(seven_to_five), 1)}"
 
 // Coral is to play, with BG, DE, GK, IL, JL and KL empty. Every pull is spent, so a hint is quick.
-pub const six_slots_left = "KL KL JL JL IL IL AB KL KL JL JL IL IL "
-  + "AC AD AE AF BC BF BK CD CG CH DH DI EF EI EJ FJ FK GH GL HI HL IJ JK"
+pub const six_slots_left =
+  "{every_pull_spent} AC AD AE AF BC BF BK CD CG CH DH DI EF EI EJ FJ FK GH GL HI HL IJ JK"
 
 // A draw in 38 moves. Its fifteenth pulls out BF, and Indigo could have won at its last.
 pub const six_all = "BC BF FJ GH GK GL AC DI IL KL CD IJ EI JK BF EJ HI CG AD "
   + "AF AF AE AF EF AE FK DH HL DE CH JL GK BG GK AB AE BF BK"
 
 // The same game, but Indigo finds that win, by 7 to 5 in 40 moves.
-pub const five_to_seven = six_all[..37 * 3] + "BF BK BF"
+pub const five_to_seven = "{all_but_last(six_all)} BF BK BF"
 
 // What follows the "#" in a game's link.
 pub fn link(moves: Str, setup: Str = "coral-friend-first") -> Text {

@@ -101,7 +101,7 @@ test "whatever changes the game, it then takes two taps to play the unit that wa
       tab.click("Undo")
     }
     :answered => wait(1s)
-    :moved_elsewhere => tab.store(:local, "game", `{"setup":{"opponent":"friend"},"moves":[29,12]}`)
+    :moved_elsewhere => tab.store(:local, "game", driver.saved_game("KL DE"))
   }
 
   wait(1s)

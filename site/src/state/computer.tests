@@ -158,13 +158,7 @@ test "the computer varies among its good moves, from game to game and after an U
 }
 
 test "the computer answers the last good move of a damaged save" {
-  tab = open_blank_tab()
-  tab.store(
-    :local,
-    "game",
-    json.fill(`{"setup": {}, "moves": [0,1,6,0,29], "stamp": ?}`, each(0, 7)),
-  )
-  tab.visit("/")
+  tab = driver.open_saved(json.fill(`{"setup": {}, "moves": [0,1,6,0,29], "stamp": ?}`, each(0, 7)))
   wait(2s)
   expect headline(tab) == "Your turn"
   tab.click("Undo")

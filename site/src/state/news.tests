@@ -1,4 +1,3 @@
-import json
 import test_tabs { BrowserTab, css }
 import ../driver { report, resume_game }
 import ../rules/examples
@@ -57,14 +56,7 @@ test "a game against the computer has You and its name, and a replay of it goes 
       ("Coral wins, 7 to 5", "Coral Dragon", "Indigo"),
     ),
   )
-  tab = test_tabs.open_tab("/")
-  tab.set_frame_rate(10)
-  moves = examples.units(examples.seven_to_five)
-  tab.store(
-    :local,
-    "game",
-    json.fill(`{"setup": {"opponent": "dragon", "seat": ?}, "moves": ?}`, seat, moves),
-  )
+  tab = resume_game(examples.seven_to_five, against: "dragon", seat: seat)
   expect result_and_cards(tab) == in_play
   tab.click("Shelf")
   tab.click(css(".entry .open"))

@@ -1,6 +1,6 @@
 import json
 import random
-import test_tabs { BrowserTab, css, open_blank_tab, open_tab, wait }
+import test_tabs { BrowserTab, css, open_tab, wait }
 import ../driver { Texts, game_in, headline, insert, open_game, painted, texts_of }
 import ../rules/examples
 
@@ -39,17 +39,13 @@ test "two tabs play one game" {
 }
 
 test "a save that pulls a locked unit is cut off there, and play goes on" {
-  tab = open_blank_tab()
-  tab.store(:local, "game", `{"setup":{"opponent":"friend"},"moves":[0,1,6,0,29]}`)
-  tab.visit("/")
+  tab = driver.resume_game("AB AC BF AB KL")
   driver.play_on_map(tab, "GH")
   expect (painted(tab, :coral), painted(tab, :indigo)) == ("AB BF", "AC GH")
 }
 
 test "a save that can't be read leads to the welcome screen" {
-  tab = open_blank_tab()
-  tab.store(:local, "game", `{"setup":{},"moves":[30]}`)
-  tab.visit("/")
+  tab = driver.open_saved(`{"setup":{},"moves":[30]}`)
   expect tab.is_visible("Start folding")
 }
 
@@ -61,14 +57,14 @@ test "the game can be played when nothing can be saved" {
 }
 
 test "a save with a pull that wasn't given is cut off there" {
-  tab = driver.resume_uneven(2, 0, "AB KL KL AB GH")
+  tab = driver.resume_game("AB KL KL AB GH", pulls: (2, 0))
   expect driver.report(tab) == "Coral pulled out KL."
   expect driver.pulls_left(tab) == ["1 pull left", "0 pulls left"]
   expect driver.hands(tab) == [(2, 1), (0, 0)]
 }
 
 test "a save with an impossible number of pulls leads to the welcome screen" {
-  expect driver.resume_uneven(each(-1, 4), 3, "AB").is_visible("Start folding")
+  expect driver.resume_game("AB", pulls: (each(-1, 4), 3)).is_visible("Start folding")
 }
 
 // A killed browser keeps its files, but its texts go back to when it last wrote them to disk.
@@ -99,7 +95,7 @@ test "whatever was done, and however little had reached the disk, a crash change
         tab.click(css("form .primary"))
       }
       :older_page_saves => {
-        tab.store(:local, "game", driver.saved_game("GH AC DE"[..turn % 3 * 3 + 2]))
+        tab.store(:local, "game", driver.saved_game(examples.first_moves("GH AC DE", turn % 3 + 1)))
         expect driver.report(tab).ends_with(["GH.", "AC.", "DE."][turn % 3])
       }
       :texts_reach_disk => on_disk = texts_of(tab)

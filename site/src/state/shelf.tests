@@ -1,16 +1,14 @@
-import json
-import test_tabs { BrowserTab, css, in_row, open_blank_tab, open_tab, role, wait }
-import ../driver { entries, headline, play_on_map, resume_game, shelve }
-import ../rules/examples { five_to_seven, seven_to_five, six_all }
+import test_tabs { BrowserTab, css, in_row, open_tab, wait }
+import ../driver { entries, headline, play_on_map, resume_game, saved_game, shelve }
+import ../rules/examples { all_but_last, five_to_seven, seven_to_five, six_all }
 
 with test_tabs
 
-const just_w: List<Text> = ["Coral wins, 7 to 5", "30 moves"]
-const just_d: List<Text> = ["A draw, six all", "38 moves"]
-const just_e: List<Text> = ["Indigo wins, 7 to 5", "40 moves"]
+// What the shelf says of `seven_to_five`, `six_all` and `five_to_seven`.
+const coral_win: List<Text> = ["Coral wins, 7 to 5", "30 moves"]
+const draw: List<Text> = ["A draw, six all", "38 moves"]
+const indigo_win: List<Text> = ["Indigo wins, 7 to 5", "40 moves"]
 const is_empty = "The shelf is empty. Finish a ball, and it will be kept here."
-
-fn all_but_last(moves: Str) -> Str { moves[..moves.size - 3] }
 
 fn look(tab: BrowserTab) -> List<Text> {
   tab.click("Shelf")
@@ -34,17 +32,17 @@ test "each game is shelved as it finishes, and one that's finished again keeps i
   tab.click("New game")
   tab.click("Start over")
   tab.reload()
-  expect look(tab) == just_e + just_d
+  expect look(tab) == indigo_win + draw
 }
 
 test "an older page's finished game is shelved, and once removed stays off until it's finished again" {
   set_time_limit(120s)
   tab = resume_game(seven_to_five)
   saved = tab.stored(:local, "game")
-  expect look(tab) == just_w
+  expect look(tab) == coral_win
   tab.click("Remove")
   tab.click("Cancel")
-  expect entries(tab) == just_w
+  expect entries(tab) == coral_win
   take_off(tab, "Coral wins, 7 to 5")
   tab.reload()
   expect look(tab) == [] and tab.is_visible(is_empty)
@@ -53,13 +51,13 @@ test "an older page's finished game is shelved, and once removed stays off until
   expect headline(tab) == "Coral wins, 7 to 5"
   tab.click("Undo")
   play_on_map(tab, "KL")
-  expect look(tab) == just_w
+  expect look(tab) == coral_win
 }
 
 test "a game that an older page finishes in another tab is shelved too" {
   tab = resume_game("AB")
-  tab.store(:local, "game", driver.saved_game(seven_to_five))
-  expect look(tab) == just_w
+  tab.store(:local, "game", saved_game(seven_to_five))
+  expect look(tab) == coral_win
 }
 
 test "the welcome screen leads to the shelf and back" {
@@ -80,17 +78,13 @@ test "a game that the computer finishes is listed by its papers, with the comput
 test "papers, opponent and side each make another game, but not side between friends" {
   set_time_limit(120s)
   tab = resume_game(seven_to_five)
-  for setup in [
-    `{"opponent": "friend", "seat": "second"}`,
-    `{"opponent": "friend", "papers": "blossom"}`,
-    `{"opponent": "crane"}`,
-    `{"opponent": "crane", "seat": "second"}`,
+  for saved in [
+    saved_game(seven_to_five, seat: "second"),
+    saved_game(seven_to_five, papers: "blossom"),
+    saved_game(seven_to_five, against: "crane"),
+    saved_game(seven_to_five, against: "crane", seat: "second"),
   ] {
-    tab.store(
-      :local,
-      "game",
-      `{"setup": ` + setup + `, "moves": ` + json.encode(examples.units(seven_to_five)) + "}",
-    )
+    tab.store(:local, "game", saved)
   }
 
   tab.click("Shelf")
@@ -104,11 +98,11 @@ test "one tab's finish and another's removal both stand, in both tabs" {
   tab = resume_game(all_but_last(seven_to_five))
   shelve(tab, examples.link(six_all))
   other = open_tab("/")
-  expect look(other) == just_d
+  expect look(other) == draw
   other.click("Remove")
   play_on_map(tab, "KL")
   other.click("Remove it")
-  expect entries(other) == just_w and look(tab) == just_w
+  expect entries(other) == coral_win and look(tab) == coral_win
 
   // The other tab has the same current game, and mustn't put it back.
   take_off(tab, "Coral wins, 7 to 5")
@@ -118,9 +112,9 @@ test "one tab's finish and another's removal both stand, in both tabs" {
 
 test "a last move that loses to another tab's change shelves nothing" {
   tab = resume_game(all_but_last(seven_to_five))
-  tab.store(:local, "game", driver.saved_game(six_all), is_heard: false)
+  tab.store(:local, "game", saved_game(six_all), is_heard: false)
   play_on_map(tab, "KL")
-  expect headline(tab) == "A draw, six all" and look(tab) == just_d
+  expect headline(tab) == "A draw, six all" and look(tab) == draw
 }
 
 test "the page says when a game can't be stored, and stores it with the next" {
@@ -135,7 +129,7 @@ test "the page says when a game can't be stored, and stores it with the next" {
   play_on_map(tab, "BF BK BF")
   expect tab.count(css(".unsaved")) == 0
   tab.reload()
-  expect look(tab) == just_e + just_d
+  expect look(tab) == indigo_win + draw
 }
 
 test "one notice tells of the shelf and of the spare, each for as long as it isn't stored" {
@@ -154,7 +148,7 @@ test "one notice tells of the shelf and of the spare, each for as long as it isn
   play_on_map(tab, "KL")
   expect tab.count(css(".unsaved")) == 0
   tab.reload()
-  expect look(tab) == just_w
+  expect look(tab) == coral_win
 }
 
 test "a damaged entry costs only that entry" {
@@ -167,11 +161,11 @@ test "a damaged entry costs only that entry" {
   shelve(tab, examples.link(six_all + " AB"))
   shelve(tab, examples.link(six_all, setup: "coral-friend-second"))
   tab.reload()
-  expect look(tab) == just_d
+  expect look(tab) == draw
   tab.click("Back to your game")
   play_on_map(tab, "KL")
   tab.reload()
-  expect look(tab) == just_w + just_d
+  expect look(tab) == coral_win + draw
 }
 
 test "two tabs that each finish the game for the computer at once shelve it once" {
@@ -183,13 +177,13 @@ test "two tabs that each finish the game for the computer at once shelve it once
 
 test "the same moves with other pulls are another game, whose replay and link have its own" {
   set_time_limit(120s)
-  tab = driver.resume_uneven(3, 1, all_but_last(six_all))
+  tab = resume_game(all_but_last(six_all), pulls: (3, 1))
   shelve(tab, examples.link(six_all))
   play_on_map(tab, "BK")
   tab.click("New game")
   tab.click("Start over")
   tab.reload()
-  expect look(tab) == just_d + just_d
+  expect look(tab) == draw + draw
   for (entry, setup, hands) in [
     (css("li:first-of-type .open"), "coral-friend-first-3-1", [(3, 3), (1, 1)]),
     (css("li:last-of-type .open"), "coral-friend-first", [(3, 3), (3, 1)]),

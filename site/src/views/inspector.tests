@@ -31,14 +31,14 @@ test "the inspector says what a slot or a unit still needs to lock" {
 }
 
 test "each forbidden move is given its reason" {
-  (moves, reason) = each(
-    ("AB AC BF AB", "Locked for good"),
-    ("AB AC AB", "Only a rival can pull it"),
-    ("AB AB AB", "Barred for this turn"),
-    ("AB AB KL KL AB AB KL KL", "No pulls left"),
+  (moves, forbidden, reason) = each(
+    ("AB AC BF", "AB", "Locked for good"),
+    ("AB AC", "AB", "Only a rival can pull it"),
+    ("AB AB", "AB", "Barred for this turn"),
+    ("AB AB KL KL AB AB KL", "KL", "No pulls left"),
   )
-  tab = driver.resume_game(moves[..moves.size - 2])
-  play_on_map(tab, moves[moves.size - 2..])
+  tab = driver.resume_game(moves)
+  play_on_map(tab, forbidden)
   expect tab.is_disabled(reason)
 }
 

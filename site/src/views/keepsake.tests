@@ -1,6 +1,6 @@
 import test_tabs { BrowserTab, css, open_tab, wait }
 import ../driver { ask_for_hint, entries, headline, hint, move_count, report, resume_game }
-import ../rules/examples { seven_to_five, six_all }
+import ../rules/examples { all_but_last, first_moves, seven_to_five, six_all, without_first }
 
 with test_tabs
 
@@ -79,10 +79,10 @@ test "a link that doesn't hold a finished game is refused, and changes nothing" 
   saved = tab.stored(:local, "game")
   driver.shelve(tab, examples.link(six_all))
   for broken in [
-    examples.link(seven_to_five[..29 * 3 - 1]),
+    examples.link(all_but_last(seven_to_five)),
     examples.link(seven_to_five + " AB"),
-    examples.link(seven_to_five[..7 * 3] + "AB " + seven_to_five[7 * 3..] + " AB"),
-    examples.link("AB AL " + seven_to_five[3..]),
+    examples.link("{first_moves(seven_to_five, 7)} AB {without_first(seven_to_five, 7)} AB"),
+    examples.link("AB AL {without_first(seven_to_five, 1)}"),
     examples.link(seven_to_five, setup: "coral-heron-first"),
     "%E0%A4%A",
   ] {
@@ -109,7 +109,7 @@ test "a link's cards, hints and count of moves go by its own pulls, and not the 
   set_time_limit(120s)
   moves =
     "AC AB JL AD DH AF IL EJ BF DI KL DE JK GL FJ FK HI GK BC EF HL AE IJ BK CH GH BG CD CG EI"
-  tab = driver.resume_uneven(2, 3, "AB")
+  tab = resume_game("AB", pulls: (2, 3))
   tab.visit("/#{examples.link(moves, setup: "coral-friend-first-1-0")}")
   driver.go_to_move(tab, 1)
   expect driver.hands(tab) == [(1, 0), (0, 0)]

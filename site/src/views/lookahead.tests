@@ -71,8 +71,7 @@ test "two games that differ by a turn show the same evaluation" {
 test "near the end a hint knows the result, and it goes with its position" {
   // Both sides spend their pulls, and then all but HL and KL are filled. Coral
   // has seven points, and KL would be its third unit at K.
-  no_pulls = "KL KL JL JL IL IL AB KL KL JL JL IL IL"
-  tab = resume_game(no_pulls + " " + examples.seven_to_five[3..28 * 3])
+  tab = resume_game(examples.all_but_last(examples.one_slot_left))
   ask_for_hint(tab)
   expect hint(tab)[..2] == ["Try KL.", "With best play, Coral wins 8 to 4."]
   expect hint(tab)[2..] == ["2", "6", "0"]
@@ -83,7 +82,7 @@ test "near the end a hint knows the result, and it goes with its position" {
 }
 
 test "with one slot left and no pulls, there's one move and one position to weigh" {
-  tab = driver.resume_uneven(0, 0, ball.units[..29].map(ball.unit_name).join(" "))
+  tab = resume_game(ball.units[..29].map(ball.unit_name).join(" "), pulls: (0, 0))
   expect tab.is_visible("There’s just one move.")
   ask_for_hint(tab)
   expect hint(tab) == ["Try KL.", "With best play, Coral wins 7 to 5.", "1", "1", "0"]
@@ -141,7 +140,7 @@ test "a hint goes by the pulls that each player has" {
     (0, 1, "Try BG. CD, CG and EI are as good.", "With best play, Indigo wins 7 to 5."),
   )
   moves = "AC AB JL AD DH AF IL EJ BF DI KL DE JK GL FJ FK HI GK BC EF HL AE IJ BK CH GH"
-  tab = driver.resume_uneven(first, second, moves)
+  tab = resume_game(moves, pulls: (first, second))
   ask_for_hint(tab)
   expect hint(tab)[..2] == [suggested, foreseen]
 }

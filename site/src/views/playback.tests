@@ -1,10 +1,9 @@
-import json
 import test_tabs { BrowserTab, css, open_tab, wait }
 import ../driver {
   ask_for_hint, go_to_move, headline, hint, in_front, move_count, painted, replay, report,
   resume_game, the_ball,
 }
-import ../rules/examples { seven_to_five, six_all }
+import ../rules/examples { all_but_last, seven_to_five, six_all }
 import ../shape/space { Spot }
 
 with test_tabs
@@ -46,16 +45,7 @@ fn shortcuts_in_rules(tab: BrowserTab) -> List<Text> {
 
 test "a replay offers neither Enter nor Undo, though the same game did as the person's own" {
   set_time_limit(120s)
-  tab = open_tab("/")
-  tab.set_frame_rate(10)
-  tab.store(
-    :local,
-    "game",
-    json.fill(
-      `{"setup": {"opponent": "crane", "pulls": {"first": 3, "second": 1}}, "moves": ?}`,
-      examples.units(six_all),
-    ),
-  )
+  tab = resume_game(six_all, against: "crane", pulls: (3, 1))
   expect driver.pulls_left(tab) == ["0 pulls left", "0 pulls left"]
   expect tab.name_of(the_ball) == "The ball. The arrow keys go from unit to unit, and Enter plays."
   expect shortcuts_in_rules(tab) == ["Turn the ball over", "Undo", "Hint", "Rules"]
@@ -102,7 +92,7 @@ test "a position reads and is painted as it is in play" {
   replay(tab, six_all)
   for move in [1, 21, 26, 38] {
     go_to_move(tab, move)
-    playing.store(:local, "game", driver.saved_game(six_all[..move * 3 - 1]))
+    playing.store(:local, "game", driver.saved_game(examples.first_moves(six_all, move)))
     words = css(".news, .player, .point.sealed, option")
     expect tab.texts(words) == playing.texts(words)
     if move == 26 { expect painted(tab, :indigo) == painted(playing, :indigo) }
@@ -161,7 +151,7 @@ test "a replay stays where it is while another tab finishes a game" {
   replay(tab, six_all)
   go_to_move(tab, 15)
   other = driver.open_game()
-  other.store(:local, "game", driver.saved_game(seven_to_five[..29 * 3]))
+  other.store(:local, "game", driver.saved_game(all_but_last(seven_to_five)))
   driver.play_on_map(other, "KL")
   expect (move_count(tab), report(tab)) == ("Move 15 of 38", "Coral pulled out BF.")
   other.click("Shelf")
@@ -195,7 +185,7 @@ test "a hint in a replay is the one from play, and shows only at its own positio
 
 test "a hint works on the computer's turn, in the replay's papers, and each game keeps its own" {
   set_time_limit(120s)
-  tab = resume_game(six_all[..37 * 3])
+  tab = resume_game(all_but_last(six_all))
   ask_for_hint(tab)
   replay(tab, six_all, setup: "rose-dragon-first")
   go_to_move(tab, 37)

@@ -23,13 +23,13 @@ test "otherwise they give both of the numbers that the game began with" {
     (2, 2, "Coral gets 2 pulls and Indigo gets 2 pulls."),
     (0, 0, "Coral gets 0 pulls and Indigo gets 0 pulls."),
   )
-  said = about_pulls(driver.resume_uneven(first, second, "AB AB"))
+  said = about_pulls(driver.resume_game("AB AB", pulls: (first, second)))
   expect said.starts_with("In this game, {expected} While you have one left, you may pull out")
 }
 
 test "in a replay, the rules give that game's numbers" {
   set_time_limit(120s)
-  tab = driver.resume_uneven(2, 0, "AB")
+  tab = driver.resume_game("AB", pulls: (2, 0))
   tab.visit("/#{examples.link(examples.seven_to_five, setup: "rose-boat-second-1-3")}")
   expect about_pulls(tab).contains("Rose gets 1 pull and Pine gets 3 pulls.")
   tab.visit("/#{examples.link(examples.seven_to_five)}")

@@ -1,4 +1,4 @@
-import test_tabs { BrowserTab, css, open_blank_tab, open_tab, wait }
+import test_tabs { BrowserTab, css, open_tab, wait }
 import ../driver { ask_for_hint, hands, headline, hint, painted, play_on_map, pulls_left, report }
 
 with test_tabs
@@ -100,11 +100,8 @@ test "the numbers outlast a reload, and new ones change nothing until the game i
 
 test "an older page's game began with three each, and three each is hinted as it was" {
   set_time_limit(120s)
-  tab = open_blank_tab()
   saved = `{"setup":{"papers":"sunset","opponent":"friend","seat":"first"},"moves":[0,1,2,2]}`
-  tab.store(:local, "game", saved)
-  tab.visit("/")
-  tab.set_frame_rate(10)
+  tab = driver.open_saved(saved)
   expect pulls_left(tab) == ["3 pulls left", "2 pulls left"] and hands(tab) == [(3, 0), (3, 1)]
   tab.click("New game")
   expect chosen(tab) == three_for_both
@@ -116,7 +113,7 @@ test "an older page's game began with three each, and three each is hinted as it
 
 test "a game that another tab starts brings its pulls, and drops a hint that was about others" {
   set_time_limit(120s)
-  tab = driver.resume_uneven(0, 0, "")
+  tab = driver.resume_game("", pulls: (0, 0))
   ask_for_hint(tab)
   expect hint(tab).size == 5
   other = open_tab("/")
