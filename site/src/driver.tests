@@ -70,6 +70,16 @@ pub fn texts_of(tab: BrowserTab) -> Texts {
   Map.of(tab.stored_keys(:local), key => (key, tab.stored(:local, key)))
 }
 
+// A tab in another browser hears these as it would another window's saves.
+pub fn deliver(texts: Texts, to: BrowserTab) {
+  for key, text in texts { to.store(:local, key, text) }
+}
+
+pub fn start_again(tab: BrowserTab) {
+  tab.click("New game")
+  tab.click(css("form .primary"))
+}
+
 // Whose turn it is, the last move, the pulls and every slot.
 pub fn game_in(tab: BrowserTab) -> List<Text> { tab.texts(css(".news, .pulls, option")) }
 

@@ -1,7 +1,7 @@
-import json
-import test_tabs { BrowserTab, css, open_blank_tab, open_tab, wait }
+import test_tabs { open_blank_tab, open_tab, wait }
 import ../driver {
-  Texts, click_at, game_in, headline, insert, on_ball, open_game, painted, texts_of, the_ball,
+  click_at, deliver, game_in, headline, insert, on_ball, open_game, painted, start_again, texts_of,
+  the_ball,
 }
 import ../rules/examples
 
@@ -69,15 +69,6 @@ test "a whole game can be played against the computer" {
   expect painted(tab, :coral).words().list().size == 15 and painted(tab, :blank) == ""
 }
 
-fn deliver(texts: Texts, to: BrowserTab) {
-  for key, text in texts { to.store(:local, key, text) }
-}
-
-fn start_again(tab: BrowserTab) {
-  tab.click("New game")
-  tab.click(css("form .primary"))
-}
-
 // The second browser stands for a window that hears of the person's deeds, but is too slow to hear
 // of the other's answer.
 test "two windows that each answer before hearing the other make the same move" {
@@ -104,41 +95,6 @@ test "two windows that each answer before hearing the other make the same move" 
   }
 }
 
-test "no save that arrives late takes back what has been shown since" {
-  set_time_limit(180s)
-  tab = open_game(against: "Boat gentle")
-  tab.set_reduced_motion(true)
-  var earlier = List<Texts>()
-  for deed in ["insert", "wait", "insert", "wait", "undo", "insert", "undo", "start", "insert"] {
-    earlier.push(texts_of(tab))
-    match deed {
-      "insert" => insert(tab)
-      "wait" => wait(2s)
-      "undo" => tab.click("Undo")
-      else => start_again(tab)
-    }
-
-    (shown, stored) = (game_in(tab), tab.stored(:local, "game"))
-    for late in earlier {
-      deliver(late, tab)
-      expect game_in(tab) == shown and tab.stored(:local, "game") == stored
-    }
-  }
-}
-
-test "an answer that a slow window makes after an Undo or a new game doesn't bring its game back" {
-  set_time_limit(120s)
-  tab = open_game(against: "Boat gentle")
-  insert(tab)
-  other = open_tab("/", browser: "slow to hear")
-  deliver(texts_of(tab), other)
-  if each(true, false) { tab.click("Undo") } else { start_again(tab) }
-  wait(2s)
-  expect driver.report(other).starts_with("Boat ")
-  deliver(texts_of(other), tab)
-  expect headline(tab) == "Your turn" and tab.is_disabled("Undo")
-}
-
 test "the computer varies among its good moves, from game to game and after an Undo" {
   set_time_limit(120s)
   is_new_game = each(true, false)
@@ -155,12 +111,4 @@ test "the computer varies among its good moves, from game to game and after an U
   }
 
   expect answers.size >= 4 and answers.all(answer => answer.starts_with("Boat "))
-}
-
-test "the computer answers the last good move of a damaged save" {
-  tab = driver.open_saved(json.fill(`{"setup": {}, "moves": [0,1,6,0,29], "stamp": ?}`, each(0, 7)))
-  wait(2s)
-  expect headline(tab) == "Your turn"
-  tab.click("Undo")
-  expect (painted(tab, :coral), painted(tab, :indigo)) == ("AB", "AC")
 }
