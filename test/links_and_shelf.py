@@ -4,11 +4,10 @@ refuse it the clipboard or its database, change its shelf unheard, and give it a
 import json, random, sys, time
 
 sys.dont_write_bytecode = True
-from support import chromium
+from support import chromium, game
 
 MOVES = "AB AE AC AF AD BF BC BK BG CH CG CD DE DH DI GH EF EI EJ GL FJ HI FK JL GK IJ IL JK HL KL".split()
 LINK = "amber-crane-second-" + "-".join(MOVES)
-FINISHED = json.dumps({"setup": {"opponent": "friend"}, "moves": list(range(30))})
 PULLS = ["", "0-2-", "3-1-"]
 LONG_SHELF = 10_000
 
@@ -20,7 +19,7 @@ def links(tab, page):
     tab.wait_for("Fold this ball")
     tab.visit(f"{page}#{LINK}", "Move 30 of 30")
 
-    tab.run("navigator.clipboard.writeText = () => Promise.reject(); document.execCommand = () => false")
+    tab.refuse_clipboard()
     tab.click("Copy link")
     tab.wait_for("wouldn’t copy the link")
     shown = tab.run("document.querySelector('textarea').value")
@@ -51,7 +50,7 @@ def waking_tab(tab, page):
     tab.click("New game")
     store_unheard(tab, {"coral-friend-first-" + "-".join(sorted(MOVES)): "removed"})
     tab.run(f"""document.body.appendChild(document.createElement("iframe"))
-      .contentWindow.localStorage.game = {json.dumps(FINISHED)}""")
+      .contentWindow.localStorage.game = {json.dumps(game.FINISHED)}""")
     tab.wait_for("Back to your game")
     time.sleep(1)
     tab.visit(page + "&awake", "The ball is finished")

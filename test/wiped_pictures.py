@@ -4,9 +4,7 @@ A page test can't wipe one, so this does the same to the built site, in Chromium
 import json, sys
 
 sys.dont_write_bytecode = True
-from support import chromium
-
-FINISHED = {"setup": {"opponent": "friend"}, "moves": list(range(30))}
+from support import chromium, game
 
 # Each screen's words, how many pictures the page then has, and the button that leads to the next.
 SCREENS = [
@@ -39,7 +37,7 @@ WIPE = """(async () => {
 
 def check(tab, address):
     tab.call("Page.enable")
-    save = f"localStorage.game = {json.dumps(json.dumps(FINISHED))}"
+    save = f"localStorage.game = {json.dumps(game.FINISHED)}"
     tab.call("Page.addScriptToEvaluateOnNewDocument", source=save)
     # Otherwise the welcome screen's ball spins, and is painted again at each frame anyway.
     stillness = {"name": "prefers-reduced-motion", "value": "reduce"}

@@ -70,6 +70,9 @@ class Tab:
         self.call("Page.setFontSizes", fontSizes={"standard": font})
         self.call("Emulation.setDeviceMetricsOverride", width=width, height=height, deviceScaleFactor=1, mobile=False)
 
+    def refuse_clipboard(self):
+        self.run("navigator.clipboard.writeText = () => Promise.reject(); document.execCommand = () => false")
+
     def texts(self, selector):
         return self.run(f"[...document.querySelectorAll({json.dumps(selector)})].map(it => it.textContent.trim())")
 

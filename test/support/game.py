@@ -1,9 +1,12 @@
 """Steps and questions about the game, which the scripts share."""
-import time
+import json, time
 
 from .chromium import Tab
 
 ALPHABETICAL = "AB AC AD AE AF BC BF BG BK CD CG CH DE DH DI EF EI EJ FJ FK GH GK GL HI HL IJ IL JK JL KL".split()
+
+# An older page's save of a whole game between friends, whose units went in alphabetically.
+FINISHED = json.dumps({"setup": {"opponent": "friend"}, "moves": list(range(30))})
 
 
 def start(tab, *choices):

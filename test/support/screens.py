@@ -41,7 +41,7 @@ def walk(tab, address):
     tab.click("Keep")
     tab.wait_for("Kept")
     yield "replay"
-    tab.run("navigator.clipboard.writeText = () => Promise.reject(); document.execCommand = () => false")
+    tab.refuse_clipboard()
     tab.visit(f"{address}#coral-dragon-second-AB-AC-AD-AD-AE-AD-{MOVES[12:]}", "Move 32 of 32")
     tab.click("Previous")
     tab.click("Hint")
