@@ -2,7 +2,7 @@
 // the pulls were three each, both numbers come before the moves: "amber-crane-second-0-2-AB".
 import ../paint/paper { Papers }
 import ../rules/ball { Unit }
-import ../rules/position { Allowance, Player, Pulls, three_each }
+import ../rules/position { Allowance, Player, PullCount, three_each }
 import ../search/opponent { Opponent }
 import ./finished { Finished }
 import ./setup { Setup }
@@ -16,7 +16,10 @@ pub fn write(played: Finished) -> Text {
   var text = "{chosen.papers.first.name}-{chosen.opponent.name}-{chosen.seat.name}"
 
   // The shelf is filed by link, so a game with three each has to keep the one that it always had.
-  if chosen.pulls != three_each { text.add("-{chosen.pulls.first}-{chosen.pulls.second}") }
+  if chosen.allowance != three_each {
+    text.add("-{chosen.allowance.first}-{chosen.allowance.second}")
+  }
+
   for done, move in played.game.moves {
     invariant spells(text.parts('-'), chosen, played.game.moves[..done])
 
@@ -53,16 +56,16 @@ fn read_words(text: Str) -> (Setup, List<Unit>)? {
 
   words = text.split('-').list()
   if words.size < 3 { return none }
-  pulls = read_pulls(words) else three_each
+  allowance = read_allowance(words) else three_each
   chosen = Setup {
     papers: try Papers.all.first_where(papers => papers.first.name == words[0]),
     opponent: try Opponent.from_name(words[1]),
     seat: try Player.from_name(words[2]),
-    pulls,
+    allowance,
   }
 
   // A written "3-3" is left among the moves, and refused there.
-  start = if pulls == three_each { 3 } else { 5 }
+  start = if allowance == three_each { 3 } else { 5 }
   var moves = List<Unit>()
   for done, word in words[start..] {
     invariant spells(text.parts('-')[..start + done], chosen, moves)
@@ -73,25 +76,25 @@ fn read_words(text: Str) -> (Setup, List<Unit>)? {
   (chosen, moves)
 }
 
-fn read_pulls(words: [Str]) -> Allowance? {
+fn read_allowance(words: [Str]) -> Allowance? {
   Allowance { first: try read_number(try words.get(3)), second: try read_number(try words.get(4)) }
 }
 
-fn read_number(word: Str) -> Pulls? {
-  number = try Pulls.of(try word.to_int())
+fn read_number(word: Str) -> PullCount? {
+  number = try PullCount.of(try word.to_int())
   if word == "{number}" { number } else { none }
 }
 
 // Whether these are the words for just this setup and these moves.
 pub spec fn spells(words: [[u8]], chosen: Setup, moves: [Unit]) -> Bool {
-  has_numbers = chosen.pulls != Allowance { first: 3, second: 3 }
+  has_numbers = chosen.allowance != Allowance { first: 3, second: 3 }
   start = if has_numbers { 5 } else { 3 }
   words.size == start + moves.size
     and words[0] == chosen.papers.first.name
     and words[1] == chosen.opponent.name
     and words[2] == chosen.seat.name
     and (not has_numbers
-      or words[3] == "{chosen.pulls.first}" and words[4] == "{chosen.pulls.second}")
+      or words[3] == "{chosen.allowance.first}" and words[4] == "{chosen.allowance.second}")
     and every turn in 0..moves.size { words[start + turn] == ball.unit_name(moves[turn]) }
 }
 

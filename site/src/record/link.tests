@@ -9,7 +9,7 @@ test "a link has the first paper, the opponent, the person's side and the moves"
 }
 
 test "any finished game's link opens that game" (chosen: Setup, choices: [u8; 42]) {
-  moves = examples.whole_game(choices, pulls: chosen.pulls)
+  moves = examples.whole_game(choices, allowance: chosen.allowance)
   played = finished.of(chosen, moves) else panic("unfinished")
   expect parse(write(played)) == played and played.game.moves == moves
 }
@@ -49,7 +49,7 @@ test "a link whose first three words aren't a setup is refused" {
 
 test "a link gives both players' pulls before the moves, unless they're three each" {
   (first, second, words) = each((0, 2, "-0-2"), (3, 0, "-3-0"), (0, 0, "-0-0"), (3, 3, ""))
-  chosen = Setup { opponent: :friend, pulls: Allowance { first, second } }
+  chosen = Setup { opponent: :friend, allowance: Allowance { first, second } }
   played = finished.of(chosen, units(seven_to_five)) else panic("unfinished")
   expect write(played) == examples.link(seven_to_five, setup: "coral-friend-first{words}")
   expect parse(write(played)) == played

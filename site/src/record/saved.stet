@@ -16,7 +16,7 @@ const stamp_limit = 1 << 62
 // A damaged save is cut off at its first forbidden move, so that an answer follows the last good
 // one.
 pub fn Saved.playable(self) -> Saved {
-  Saved { ..self, moves: Game((@setup else Setup {}).pulls, @moves).moves }
+  Saved { ..self, moves: Game((@setup else Setup {}).allowance, @moves).moves }
 }
 
 pub fn Saved.is_before(self, other: Saved) -> Bool {

@@ -9,7 +9,7 @@ pub data Setup {
   papers: Papers = :sunset,
   opponent: Opponent = :boat,
   seat: Player = :first,
-  pulls: Allowance = three_each,
+  allowance: Allowance = three_each,
 }
 
-pub Setup is Json
+pub Setup is Json { allowance as "pulls" }

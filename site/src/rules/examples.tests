@@ -1,6 +1,6 @@
 // Ways for tests to set up a position.
 import ./ball { Unit }
-import ./position { Allowance, Position, three_each }
+import ./position { Allowance, Position, opening, three_each }
 
 pub fn unit(name: Str) -> Unit { ball.unit_named(name) else panic("no unit is named {name}") }
 
@@ -8,14 +8,14 @@ pub fn units(names: Str) -> List<Unit> { ball.units_named(names) }
 
 // The position after moves such as "AB KL AC".
 pub fn played(names: Str) -> Position {
-  var reached = Position {}
+  var reached = opening(three_each)
   for move in units(names) { reached = reached.after(move) }
   reached
 }
 
 // Plays a game in which each of the choices picks one of the moves that are allowed.
 pub fn wandered(choices: [u8]) -> Position {
-  var reached = Position {}
+  var reached = opening(three_each)
   for choice in choices {
     if reached.is_complete() { break }
     moves = reached.moves()
@@ -58,8 +58,8 @@ pub fn link(moves: Str, setup: Str = "coral-friend-first") -> Text {
 }
 
 // The moves of a whole game, each picked by one of the choices.
-pub fn whole_game(choices: [u8; 42], pulls: Allowance = three_each) -> List<Unit> {
-  var reached = position.opening(pulls), made = List<Unit>()
+pub fn whole_game(choices: [u8; 42], allowance: Allowance = three_each) -> List<Unit> {
+  var reached = opening(allowance), made = List<Unit>()
   for choice in choices {
     if reached.is_complete() { break }
     moves = reached.moves()

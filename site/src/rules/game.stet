@@ -3,29 +3,29 @@ import ./ball { Point, Unit }
 import ./position { Allowance, Player, Position, opening }
 
 pub type Game {
-  pub readonly pulls: Allowance,
+  pub readonly allowance: Allowance,
   pub readonly moves: List<Unit> = [],
   pub readonly now: Position,
 }
-  claim opening(@pulls).after_all(@moves) == @now
+  claim opening(@allowance).after_all(@moves) == @now
 
 pub type Outcome = won(Player) | drawn
 
-pub fn Game.new(pulls: Allowance, moves: [Unit]) -> Game {
-  claim result.pulls == pulls
+pub fn Game.new(allowance: Allowance, moves: [Unit]) -> Game {
+  claim result.allowance == allowance
 
   // It keeps the moves up to the first that isn't allowed.
   claim result.moves.size <= moves.size and result.moves == moves[..result.moves.size]
   claim result.moves.size == moves.size or not result.now.allows(moves[result.moves.size])
 
-  var game = Game { pulls, now: opening(pulls) }
+  var game = Game { allowance, now: opening(allowance) }
   game.play(moves)
   game
 }
 
 // Plays the moves in order, and stops at the first that isn't allowed.
 fn Game.play(edit self, moves: [Unit]) {
-  claim @pulls == old @pulls
+  claim @allowance == old @allowance
 
   // Whatever anyone tries, and for however long, a locked unit stays where it is.
   claim every unit: Unit {
@@ -66,7 +66,7 @@ pub fn Game.before_last_move_by(self, player: Player) -> List<Unit>? {
       and every later in kept.size + 1..@moves.size { mover_at(later) != player }
   }
 
-  proof players_take_turns(@pulls, @moves)
+  proof players_take_turns(@allowance, @moves)
   taken_back = if @now.mover == player { 2 } else { 1 }
   if @moves.size < taken_back { return none }
   @moves[..@moves.size - taken_back].list()
@@ -87,20 +87,20 @@ pub proof fn a_game_ends_within_42_moves(game: Game) {
     every player: Player { game.now.units_of(player) == 15 }
   }
 
-  position.no_game_outlasts_the_longest_finish(opening(game.pulls), game.moves)
+  position.no_game_outlasts_the_longest_finish(opening(game.allowance), game.moves)
   position.play_stops_when_the_ball_is_complete(game.now)
 }
 
 // The computer's moves go through a Game too, so this holds whoever is playing.
 pub proof fn nobody_pulls_more_than_they_were_given(game: Game, player: Player) {
-  given = if player == :first { game.pulls.first } else { game.pulls.second }
-  made = pulls_made(opening(game.pulls), game.moves, player)
+  given = if player == :first { game.allowance.first } else { game.allowance.second }
+  made = pulls_made(opening(game.allowance), game.moves, player)
   claim made <= given
 
   // Nor are they kept from any: what they have left is all the rest.
   claim game.now.pulls_left(player) == given - made
 
-  each_pull_is_paid_for(opening(game.pulls), game.moves, player)
+  each_pull_is_paid_for(opening(game.allowance), game.moves, player)
 }
 
 // Before there was a choice, every game began from this position. Nothing but the position goes
@@ -114,14 +114,14 @@ pub proof fn three_each_opens_as_it_always_did(unit: Unit) {
 // The page works each position out afresh from the saved moves. So this compares any game with any
 // other that begins with the same pulls and moves.
 pub proof fn locks_and_seals_are_for_good(game: Game, later: Game, point: Point) {
-  require later.pulls == game.pulls
+  require later.allowance == game.allowance
   require later.moves.size >= game.moves.size and later.moves[..game.moves.size] == game.moves
   claim later.now.keeps_the_locks_of(game.now)
   claim if game.now.is_sealed(point) {
     later.now.is_sealed(point) and later.now.claimant(point) == game.now.claimant(point)
   }
 
-  position.locks_outlast_any_moves(opening(game.pulls), later.moves, game.moves.size)
+  position.locks_outlast_any_moves(opening(game.allowance), later.moves, game.moves.size)
   if game.now.is_sealed(point) {
     position.a_seal_lasts_while_its_locks_do(game.now, later.now, point)
   }
@@ -132,17 +132,17 @@ pub proof fn a_finished_ball_has_the_colors_that_were_played(game: Game, unit: U
   require game.now.is_complete()
   claim game.now.slots[unit].owner() is some(player) and last_to_play(game.moves, unit) == player
 
-  a_unit_belongs_to_whoever_played_it(game.pulls, game.moves, unit)
+  a_unit_belongs_to_whoever_played_it(game.allowance, game.moves, unit)
 }
 
 pub spec fn mover_at(turn: Int) -> Player {
   if turn % 2 == 0 { :first } else { :second }
 }
 
-proof fn players_take_turns(pulls: Allowance, moves: [Unit]) {
-  claim if opening(pulls).after_all(moves) is some(end) { end.mover == mover_at(moves.size) }
+proof fn players_take_turns(allowance: Allowance, moves: [Unit]) {
+  claim if opening(allowance).after_all(moves) is some(end) { end.mover == mover_at(moves.size) }
 
-  if moves.size > 0 { players_take_turns(pulls, moves[..moves.size - 1]) }
+  if moves.size > 0 { players_take_turns(allowance, moves[..moves.size - 1]) }
 }
 
 // How many of this player's moves took a unit out. It looks at the ball, and not at the pulls left.
@@ -170,13 +170,13 @@ pub spec fn last_to_play(moves: [Unit], unit: Unit) -> Player? {
   if last == unit { mover_at(moves.size - 1) } else { last_to_play(moves[..moves.size - 1], unit) }
 }
 
-proof fn a_unit_belongs_to_whoever_played_it(pulls: Allowance, moves: [Unit], unit: Unit) {
-  claim if opening(pulls).after_all(moves) is some(end) and end.slots[unit].is_filled() {
+proof fn a_unit_belongs_to_whoever_played_it(allowance: Allowance, moves: [Unit], unit: Unit) {
+  claim if opening(allowance).after_all(moves) is some(end) and end.slots[unit].is_filled() {
     end.slots[unit].owner() == last_to_play(moves, unit)
   }
 
   if moves.size > 0 {
-    a_unit_belongs_to_whoever_played_it(pulls, moves[..moves.size - 1], unit)
-    players_take_turns(pulls, moves[..moves.size - 1])
+    a_unit_belongs_to_whoever_played_it(allowance, moves[..moves.size - 1], unit)
+    players_take_turns(allowance, moves[..moves.size - 1])
   }
 }

@@ -16,7 +16,7 @@ test "whoever has more points on the finished ball wins" {
 
 test "a game in which every pull is spent takes all 42 moves" {
   game = Game(three_each, units(examples.one_slot_left + " KL"))
-  expect Position {}.longest_finish() == 42
+  expect opening(three_each).longest_finish() == 42
   expect game.moves.size == 42 and game.outcome() == Outcome.won(:first)
 }
 
@@ -49,25 +49,25 @@ test "a game stops at a pull that its player wasn't given" {
 }
 
 test "whatever is tried, each player has what they were given, less the units that they took out" (
-  pulls: Allowance,
+  allowance: Allowance,
   tries: [u8; 120],
 ) {
-  var game = Game(pulls, []), taken_out = [0, 0]
+  var game = Game(allowance, []), taken_out = [0, 0]
   for choice in tries {
-    next = Game(pulls, game.moves + [Int(choice) % 30])
+    next = Game(allowance, game.moves + [Int(choice) % 30])
     rival = game.now.mover.rival()
     if next.now.units_of(rival) < game.now.units_of(rival) { taken_out[Int(game.now.mover)] += 1 }
     game = next
-    expect game.now.pulls_left(:first) == pulls.first - taken_out[0]
-    expect game.now.pulls_left(:second) == pulls.second - taken_out[1]
+    expect game.now.pulls_left(:first) == allowance.first - taken_out[0]
+    expect game.now.pulls_left(:second) == allowance.second - taken_out[1]
   }
 }
 
 test "whatever the pulls, a game ends with fifteen units each" (
-  pulls: Allowance,
+  allowance: Allowance,
   choices: [u8; 42],
 ) {
-  game = Game(pulls, examples.whole_game(choices, pulls: pulls))
+  game = Game(allowance, examples.whole_game(choices, allowance: allowance))
   expect Player.all.map(player => game.now.units_of(player)) == [15, 15]
-  expect game.moves.size <= 30 + 2 * (pulls.first + pulls.second)
+  expect game.moves.size <= 30 + 2 * (allowance.first + allowance.second)
 }

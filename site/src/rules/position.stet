@@ -6,7 +6,7 @@ part position_proof
 pub const most_pulls = 3
 pub const units_to_claim = 3
 
-pub type Pulls = Int where 0 <= it <= most_pulls
+pub type PullCount = Int where 0 <= it <= most_pulls
 pub type Player = first | second
 
 pub fn Player.rival(self) -> Player {
@@ -37,30 +37,32 @@ pub fn Slot.is_filled(self) -> Bool {
 
 pub type Slots = [Slot; unit_count]
 
+// A game's first position comes from `opening`. The two counts here are of the pulls that are left.
 pub data Position {
   slots: Slots = [Slot.open; unit_count],
   mover: Player = :first,
-  first_pulls: Pulls = most_pulls,
-  second_pulls: Pulls = most_pulls,
+  first_pulls: PullCount,
+  second_pulls: PullCount,
 }
 
 // How many pulls each player begins with.
-pub data Allowance { first: Pulls, second: Pulls }
+pub data Allowance { first: PullCount, second: PullCount }
 
 pub const three_each = Allowance { first: 3, second: 3 }
 
-pub fn Allowance.of_player(self, player: Player) -> Pulls {
+pub fn Allowance.of_player(self, player: Player) -> PullCount {
   if player == :first { @first } else { @second }
 }
 
-pub fn opening(pulls: Allowance) -> Position {
+pub fn opening(allowance: Allowance) -> Position {
   claim result.mover == :first and every unit: Unit { result.slots[unit] == :open }
-  claim result.pulls_left(:first) == pulls.first and result.pulls_left(:second) == pulls.second
+  claim result.pulls_left(:first) == allowance.first
+    and result.pulls_left(:second) == allowance.second
 
-  Position { first_pulls: pulls.first, second_pulls: pulls.second }
+  Position { first_pulls: allowance.first, second_pulls: allowance.second }
 }
 
-pub fn Position.pulls_left(self, player: Player) -> Pulls {
+pub fn Position.pulls_left(self, player: Player) -> PullCount {
   if player == :first { @first_pulls } else { @second_pulls }
 }
 

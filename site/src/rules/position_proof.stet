@@ -1,7 +1,7 @@
 // Lemmas which say that each move keeps a position lawful, and brings the end nearer.
 part of position
 
-pub proof fn an_empty_ball_is_lawful(pulls: Allowance) { claim opening(pulls).is_lawful() }
+pub proof fn an_empty_ball_is_lawful(allowance: Allowance) { claim opening(allowance).is_lawful() }
 
 pub proof fn a_move_keeps_the_law(at: Position, move: Unit) {
   require at.is_lawful() and at.allows(move)

@@ -43,10 +43,10 @@ pub fn cast_of(chosen: Setup) -> Text {
 }
 
 // Three each goes without saying.
-pub fn pulls_of(chosen: Setup) -> Text? {
-  if chosen.pulls == three_each { return none }
-  (papers, pulls) = (chosen.papers, chosen.pulls)
-  "Pulls: {papers.first.title} {pulls.first}, {papers.second.title} {pulls.second}"
+pub fn describe_allowance(chosen: Setup) -> Text? {
+  if chosen.allowance == three_each { return none }
+  (papers, allowance) = (chosen.papers, chosen.allowance)
+  "Pulls: {papers.first.title} {allowance.first}, {papers.second.title} {allowance.second}"
 }
 
 pub fn last_move() -> Text {
@@ -54,7 +54,7 @@ pub fn last_move() -> Text {
   if shown.is_replay and moves.is_empty() { return "The ball is empty. Drag it to turn it." }
   move =
     moves.last() else return "Drag the ball to turn it, and choose any diamond to insert a unit."
-  before = Game(shown.game.pulls, moves[..moves.size - 1]).now
+  before = Game(shown.game.allowance, moves[..moves.size - 1]).now
   verb = if before.ruling(move) == :pull { "pulled out" } else { "inserted" }
   effects = effects_of(before, move)
   ending = if effects.is_empty() { "" } else { ", which {listed(effects)}" }

@@ -10,7 +10,7 @@ import ./shelf
 
 pub live has_started = saving.newest.setup is not none
 pub live setup = saving.newest.setup else Setup {}
-pub live current = Game(@setup.pulls, saving.newest.moves)
+pub live current = Game(@setup.allowance, saving.newest.moves)
 pub live now = @current.now
 pub live is_computers_turn = is_solo(@now.mover.rival()) and not @now.is_complete()
 

@@ -12,6 +12,7 @@ pub var replay: Replay? = none
 pub live is_replay = @replay is not none
 pub live setup = @replay?.played.setup else session.setup
 pub live papers = @setup.papers
+pub live allowance = @setup.allowance
 pub live game = if @replay is some(open) { open.played.up_to(open.move) } else { session.current }
 pub live now = @game.now
 

@@ -9,10 +9,10 @@ import ../state/shelf
 import ./picture { Picture }
 
 fn ask_to_remove(played: Finished) {
-  pulls = news.pulls_of(played.setup).map(words => " {words}.") else ""
+  given = news.describe_allowance(played.setup).map(words => " {words}.") else ""
   is_agreed = await dialog.confirm(
     "Remove this ball?",
-    detail: "{news.result_of(played)}, in {played.game.moves.size} moves.{pulls} Its replay and its diagram go with it.",
+    detail: "{news.result_of(played)}, in {played.game.moves.size} moves.{given} Its replay and its diagram go with it.",
     accept: "Remove it",
     is_destructive: true,
   )
@@ -58,7 +58,9 @@ view Entry(played: Finished, on.open) {
         <b>{news.result_of(played)}</b>
         <span class="length">" {played.game.moves.size} moves"</span>
         <span class="cast">" {news.cast_of(played.setup)}"</span>
-        if news.pulls_of(played.setup) is some(pulls) { <span class="given">" {pulls}"</span> }
+        if news.describe_allowance(played.setup) is some(given) {
+          <span class="given">" {given}"</span>
+        }
       </span>
     </button>
     <button class="remove" aria-label="Remove" on.click={await ask_to_remove(played)}>

@@ -7,8 +7,8 @@ with test_tabs
 expect verdict(Evaluation { score: -144 }, "Coral", "Indigo") == "Indigo looks 1.5 points ahead."
 expect verdict(Evaluation { score: 20 }, "Coral", "Indigo") == "It looks even."
 expect verdict(Evaluation { is_exact: true }, "Coral", "Indigo") == "With best play, it’s a draw."
-expect suggestion(Position {}, [0, 1, 2]) == "Try AB. AC and AD are as good."
-expect suggestion(Position {}, ball.units) == "Try AB. 29 others are as good."
+expect suggestion(examples.played(""), [0, 1, 2]) == "Try AB. AC and AD are as good."
+expect suggestion(examples.played(""), ball.units) == "Try AB. 29 others are as good."
 
 expect suggestion(examples.played("AB CH KL"), examples.units("AC AB AD KL"))
   == "Try AC. Pulling out AB, AD and pulling out KL are as good."

@@ -48,7 +48,7 @@ view Stepper(move: Int, last: Int, on.go: Int) {
 
 // The list is one stop for Tab, and the arrows, Home and End go through it.
 view Moves(played: Finished, move: Int, on.go: Int) {
-  live pulls = played.pulls()
+  live is_pull = played.which_moves_are_pulls()
 
   fn press_key(event: KeyEvent) {
     if event.alt or event.ctrl or event.meta { return }
@@ -67,13 +67,13 @@ view Moves(played: Finished, move: Int, on.go: Int) {
       <li class={if turn % 2 == 0 { "first" } else { "second" }}>
         <button
           id="move-{number}"
-          class.pull={@pulls[turn]}
+          class.pull={@is_pull[turn]}
           tabindex={if number == max(move, 1) { "0" } else { "-1" }}
           aria-current={if number == move { "step" }}
           on.click={on.go(number)}
         >
           <small>
-            if @pulls[turn] { "{number} pull " } else { "{number} " }
+            if @is_pull[turn] { "{number} pull " } else { "{number} " }
           </small>
           <b>{ball.unit_name(unit)}</b>
         </button>

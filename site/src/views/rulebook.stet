@@ -11,7 +11,7 @@ import ../state/shown
 import ./picture { Picture }
 
 fn given_to(player: Player) -> Text {
-  "{shown.name_of(player)} gets {shown.setup.pulls.of_player(player).with_noun("pull", "pulls")}"
+  "{shown.name_of(player)} gets {shown.allowance.of_player(player).with_noun("pull", "pulls")}"
 }
 
 pub view Rulebook(on.close) {
@@ -26,8 +26,9 @@ pub view Rulebook(on.close) {
         "and lays a flap on two of its neighbors."
       </Rule>
       <Rule title="Or pull" moves="AB AD AE AB">
-        if shown.setup.pulls == three_each {
-          "Up to 3 times a game, you may pull out a rival’s loose, striped unit instead. "
+        if shown.allowance == three_each {
+          "Up to {shown.allowance.first} times a game, "
+          "you may pull out a rival’s loose, striped unit instead. "
         } else {
           "In this game, {given_to(:first)} and {given_to(:second)}. "
           "While you have one left, you may pull out a rival’s loose, striped unit instead. "

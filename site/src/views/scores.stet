@@ -17,7 +17,7 @@ pub view Scores() {
 
 view Side(player: Player) {
   live now = shown.now
-  live pulls = @now.pulls_left(player)
+  live pulls_left = @now.pulls_left(player)
 
   <div class="player {player.name}" class.to-move={@now.mover == player and not @now.is_complete()}>
     <h3>
@@ -32,10 +32,10 @@ view Side(player: Player) {
     </h3>
     <p class="total">"{@now.score(player)}"</p>
     <p class="pulls">
-      for pull in 0..shown.game.pulls.of_player(player) {
-        <span class.spent={pull >= @pulls}><Icon name={icons.hand}/></span>
+      for pull in 0..shown.allowance.of_player(player) {
+        <span class.spent={pull >= @pulls_left}><Icon name={icons.hand}/></span>
       }
-      "{@pulls.with_noun("pull", "pulls")} left"
+      "{@pulls_left.with_noun("pull", "pulls")} left"
     </p>
     <p class="claims">
       for point in ball.points {

@@ -5,7 +5,7 @@ import ../paint/scene { Scene }
 import ../record/setup { Setup }
 import ../rules/ball
 import ../rules/game { Game }
-import ../rules/position { Player, Pulls, most_pulls, three_each }
+import ../rules/position { Player, PullCount, most_pulls, three_each }
 import ../search/opponent { Opponent }
 import ../shape/space { Spot }
 import ../state/camera
@@ -74,21 +74,21 @@ view Choices(edit draft: Setup) {
     }
   </fieldset>
   <div class="allowance">
-    <PullChoices paper={@draft.papers.first} pulls={edit @draft.pulls.first}/>
-    <PullChoices paper={@draft.papers.second} pulls={edit @draft.pulls.second}/>
+    <PullChoices paper={@draft.papers.first} count={edit @draft.allowance.first}/>
+    <PullChoices paper={@draft.papers.second} count={edit @draft.allowance.second}/>
   </div>
 }
 
-view PullChoices(paper: Paper, edit pulls: Pulls) {
+view PullChoices(paper: Paper, edit count: PullCount) {
   <fieldset>
     <legend>"Pulls for {paper.title}"</legend>
-    for count in 0..=most_pulls {
+    for offered in 0..=most_pulls {
       <Choice
-        is_chosen={@pulls == count}
-        aria-label="{count.with_noun("pull", "pulls")} for {paper.title}"
-        on.click={@pulls = count}
+        is_chosen={@count == offered}
+        aria-label="{offered.with_noun("pull", "pulls")} for {paper.title}"
+        on.click={@count = offered}
       >
-        "{count}"
+        "{offered}"
       </Choice>
     }
   </fieldset>
