@@ -13,3 +13,5 @@ pub data Setup {
 }
 
 pub Setup is Json { allowance as "pulls" }
+
+pub fn Setup.is_computer(self, player: Player) -> Bool { @opponent != :friend and player != @seat }

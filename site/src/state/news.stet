@@ -1,40 +1,36 @@
 // The game in words.
 import ../record/finished { Finished }
+import ../record/naming { Name, Names }
 import ../record/setup { Setup }
 import ../rules/ball { Unit }
 import ../rules/game { Game }
-import ../rules/position { Player, Position, three_each }
+import ../rules/position { Position, three_each }
 import ./shown
 
-// Against the computer the players are "You" and its name. Otherwise, and in any replay,
-// they go by their papers.
-pub fn who(player: Player) -> Text {
-  if shown.is_replay or shown.setup.opponent == :friend { return shown.name_of(player) }
-  if player == shown.setup.seat { "You" } else { shown.setup.opponent.title }
-}
-
-pub fn headline() -> Text {
-  now = shown.now
-  match shown.game.outcome() {
-    none if shown.is_computers_turn => "{who(now.mover)} is thinking…"
-    none if shown.is_solo(now.mover) => "Your turn"
-    none => "{who(now.mover)} to play"
+// Whose turn it is, or how the game ended.
+pub fn headline(game: Game, names: Names) -> Text {
+  match game.outcome() {
+    none => turn_of(names.of_player(game.now.mover))
     some(:drawn) => "A draw, six all"
     some(:won(player)) => {
-      verb = if shown.is_solo(player) { "win" } else { "wins" }
-      "{who(player)} {verb}, {tally(now, player)}"
+      winner = names.of_player(player)
+      verb = if winner.called == :you { "win" } else { "wins" }
+      "{winner.title} {verb}, {game.now.score(player)} to {game.now.score(player.rival())}"
     }
   }
 }
 
-// How a game ended, with the players named by their papers.
-pub fn result_of(played: Finished) -> Text {
-  some(:won(player)) = played.game.outcome() else return "A draw, six all"
-  "{played.setup.papers.of_player(player).title} wins, {tally(played.game.now, player)}"
+fn turn_of(mover: Name) -> Text {
+  match mover.called {
+    :you => "Your turn"
+    :computer => "{mover.title} is thinking…"
+    :paper => "{mover.title} to play"
+  }
 }
 
-fn tally(end: Position, winner: Player) -> Text {
-  "{end.score(winner)} to {end.score(winner.rival())}"
+// A shelf entry is headed as its replay is.
+pub fn result_of(played: Finished) -> Text {
+  headline(played.game, Names { setup: played.setup, voice: :on_record })
 }
 
 pub fn cast_of(chosen: Setup) -> Text {
@@ -58,7 +54,7 @@ pub fn last_move() -> Text {
   verb = if before.ruling(move) == :pull { "pulled out" } else { "inserted" }
   effects = effects_of(before, move)
   ending = if effects.is_empty() { "" } else { ", which {listed(effects)}" }
-  "{who(before.mover)} {verb} {ball.unit_name(move)}{ending}."
+  "{shown.names.of_player(before.mover).title} {verb} {ball.unit_name(move)}{ending}."
 }
 
 fn effects_of(before: Position, move: Unit) -> List<Text> {

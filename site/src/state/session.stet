@@ -4,7 +4,6 @@ import ../record/saved { Saved }
 import ../record/setup { Setup }
 import ../rules/ball { Unit }
 import ../rules/game { Game }
-import ../rules/position { Player }
 import ./saving
 import ./shelf
 
@@ -12,13 +11,10 @@ pub live has_started = saving.newest.setup is not none
 pub live setup = saving.newest.setup else Setup {}
 pub live current = Game(@setup.allowance, saving.newest.moves)
 pub live now = @current.now
-pub live is_computers_turn = is_solo(@now.mover.rival()) and not @now.is_complete()
+pub live is_computers_turn = @setup.is_computer(@now.mover) and not @now.is_complete()
 
 // This changes with every save, even a new game that looks just like the one before.
 pub live revision = saving.newest
-
-// Whether this player is a person who's facing the computer.
-pub fn is_solo(player: Player) -> Bool { @setup.opponent != :friend and player == @setup.seat }
 
 pub fn start(chosen: Setup) { saving.save_new_game(chosen) }
 

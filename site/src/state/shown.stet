@@ -1,5 +1,6 @@
 // The game that's on the screen: a replay while one is open, and otherwise the person's own.
 import ../record/finished { Finished }
+import ../record/naming { Names }
 import ../rules/ball { Unit }
 import ../rules/position { Player }
 import ./session
@@ -13,11 +14,13 @@ pub live is_replay = @replay is not none
 pub live setup = @replay?.played.setup else session.setup
 pub live papers = @setup.papers
 pub live allowance = @setup.allowance
+pub live names = Names { setup: @setup, voice: if @is_replay { :on_record } else { :own_game } }
 pub live game = if @replay is some(open) { open.played.up_to(open.move) } else { session.current }
 pub live now = @game.now
 
-// The last position, whichever move of a replay is showing.
-pub live end = @replay?.played.game.now else session.now
+// All of the game, whichever move of a replay is showing.
+pub live whole_game = @replay?.played.game else session.current
+pub live end = @whole_game.now
 
 pub live is_computers_turn = not @is_replay and session.is_computers_turn
 
@@ -25,10 +28,7 @@ pub fn open(played: Finished, move: Int) { @replay = Replay { played, move } }
 
 pub fn close() { @replay = none }
 
-// Whether this player is the one that the page calls "You".
-pub fn is_solo(player: Player) -> Bool { not @is_replay and session.is_solo(player) }
-
-pub fn name_of(player: Player) -> Str { @papers.of_player(player).title }
+pub fn paper_name(player: Player) -> Str { @papers.of_player(player).title }
 
 pub fn can_play(unit: Unit) -> Bool { not @is_replay and session.can_play(unit) }
 

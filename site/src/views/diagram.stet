@@ -13,11 +13,7 @@ import ./picture { Picture }
 
 pub view Diagram(on.back) {
   live chart = Scene { position: shown.end, papers: shown.papers, numbered: ball.units }
-  live result = if shown.replay is some(replay) {
-    news.result_of(replay.played)
-  } else {
-    news.headline()
-  }
+  live result = news.headline(shown.whole_game, shown.names)
 
   <main class="diagram">
     <header>
@@ -30,7 +26,7 @@ pub view Diagram(on.back) {
         <ul class="supplies">
           for player in Player.all {
             count = shown.end.units_of(player)
-            <li class="{player.name}">"{count} {shown.name_of(player)} squares"</li>
+            <li class="{player.name}">"{count} {shown.paper_name(player)} squares"</li>
           }
         </ul>
         <div class="row">
@@ -96,7 +92,7 @@ view Instructions(stage: Stage) {
         owner = shown.end.slots[unit].owner() else continue
         <li class="{owner.name}">
           <span class="tag">"{assembly.number_of(unit)}"</span>
-          <span><b>" {shown.name_of(owner)}. "</b>{tucks_of(unit)}</span>
+          <span><b>" {shown.paper_name(owner)}. "</b>{tucks_of(unit)}</span>
         </li>
       }
     </ol>

@@ -8,8 +8,8 @@ fn state_of(unit: Unit) -> Text {
   match shown.now.slots[unit] {
     :open => "empty"
     :barred => "just pulled"
-    :loose(owner) => "{shown.name_of(owner)}, loose"
-    :locked(owner) => "{shown.name_of(owner)}, locked"
+    :loose(owner) => "{shown.paper_name(owner)}, loose"
+    :locked(owner) => "{shown.paper_name(owner)}, locked"
   }
 }
 
@@ -78,7 +78,7 @@ pub view Inspector() {
 
 view Tally(point: Point) {
   live shares = Player.all.map(player => shown.now.share(point, player))
-  live summary = "{ball.point_name(point)}: {@shares[0]} {shown.name_of(:first)}, {@shares[1]} {shown.name_of(:second)}"
+  live summary = "{ball.point_name(point)}: {@shares[0]} {shown.paper_name(:first)}, {@shares[1]} {shown.paper_name(:second)}"
 
   <span class="tally" role="img" aria-label={@summary}>
     <b>{ball.point_name(point)}</b>

@@ -11,7 +11,7 @@ import ../state/shown
 import ./picture { Picture }
 
 fn given_to(player: Player) -> Text {
-  "{shown.name_of(player)} gets {shown.allowance.of_player(player).with_noun("pull", "pulls")}"
+  "{shown.paper_name(player)} gets {shown.allowance.of_player(player).with_noun("pull", "pulls")}"
 }
 
 pub view Rulebook(on.close) {

@@ -8,7 +8,7 @@ import ../state/shown
 pub view Scores() {
   <section class="scores" aria-label="Score">
     <div class="news" role="status">
-      <h2>{news.headline()}</h2>
+      <h2>{news.headline(shown.game, shown.names)}</h2>
       <p>{news.last_move()}</p>
     </div>
     for player in Player.all { <Side player={player}/> }
@@ -16,19 +16,14 @@ pub view Scores() {
 }
 
 view Side(player: Player) {
+  live name = shown.names.of_player(player)
   live now = shown.now
   live pulls_left = @now.pulls_left(player)
 
   <div class="player {player.name}" class.to-move={@now.mover == player and not @now.is_complete()}>
     <h3>
-      {news.who(player)}
-      if shown.setup.opponent != :friend {
-        if not shown.is_replay {
-          <small>" {shown.name_of(player)}"</small>
-        } else if player != shown.setup.seat {
-          <small>" {shown.setup.opponent.title}"</small>
-        }
-      }
+      {@name.title}
+      if @name.aside is some(aside) { <small>" {aside}"</small> }
     </h3>
     <p class="total">"{@now.score(player)}"</p>
     <p class="pulls">
