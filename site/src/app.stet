@@ -15,11 +15,11 @@ import ./state/session
 import ./state/shelf
 import ./state/shown
 import ./views/diagram { Diagram }
-import ./views/gallery { Shelf }
 import ./views/play { Play }
-import ./views/playback { Playback }
 import ./views/refusal { Refusal }
+import ./views/replay_screen { ReplayScreen }
 import ./views/rulebook { Rulebook }
+import ./views/shelf_screen { ShelfScreen }
 import ./views/welcome { Welcome }
 
 const config = site.Config { base: "./", wasm: ["site/src/search/search"] }
@@ -40,7 +40,7 @@ claim never uses Storage.set except [
 claim never uses session.play except [shown.play]
 
 // Nothing removes a ball but the function that asks first.
-claim never uses shelf.remove except [gallery.ask_to_remove]
+claim never uses shelf.remove except [shelf_screen.ask_to_remove]
 
 type Screen = opening | welcome | play | diagram | shelf | replay | replay_diagram | refusal
 
@@ -144,9 +144,9 @@ view Page() {
       :diagram => <Diagram on.back={show(:play)}/>
       :replay_diagram => <Diagram on.back={show(:replay)}/>
       :refusal => <Refusal on.resume={show(:play)} on.start={show(:welcome)}/>
-      :shelf => <Shelf on.open={open_replay(value)}/>
+      :shelf => <ShelfScreen on.open={open_replay(value)}/>
       :replay => if shown.replay is some(replay) {
-        <Playback played={replay.played} move={replay.move} on.fold={show(:replay_diagram)}/>
+        <ReplayScreen played={replay.played} move={replay.move} on.fold={show(:replay_diagram)}/>
       }
     }
     if @shows_rules { <Rulebook on.close={@shows_rules = false}/> }

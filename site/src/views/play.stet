@@ -1,14 +1,11 @@
 // The screen on which a game is played.
-import icons { Icon }
-import ../state/advice
-import ../state/camera
 import ../state/computer
 import ../state/session
-import ../state/shown
 import ./board
-import ./inspector { Inspector }
 import ./lookahead { Lookahead }
 import ./scores { Scores }
+import ./survey { Survey }
+import ./tools { Tools }
 
 pub view Play(on.fold) {
   task answer {
@@ -35,28 +32,4 @@ pub view Play(on.fold) {
       <Lookahead/>
     }
   </main>
-}
-
-pub view Tools() {
-  <div class="tools">
-    <button on.click={camera.turn_over()}><Icon name={icons.rotate_3d}/>"Turn over"</button>
-    if not shown.is_replay {
-      <button disabled={not session.can_undo} on.click={session.undo()}>
-        <Icon name={icons.undo_2}/>"Undo"
-      </button>
-    }
-    <button disabled={not advice.can_ask} aria-busy={advice.ask.running} on.click={advice.ask()}>
-      <Icon name={icons.lightbulb}/>"Hint"
-    </button>
-  </div>
-}
-
-pub view Survey() {
-  <section class="survey" aria-label="Both sides">
-    <figure>
-      <board.FlatMap/>
-      <figcaption>"The whole ball, pressed flat. Point L is the rim."</figcaption>
-    </figure>
-    <Inspector/>
-  </section>
 }

@@ -19,7 +19,7 @@ fn ask_to_remove(played: Finished) {
   if is_agreed { shelf.remove(played) }
 }
 
-pub view Shelf(on.open: Finished) {
+pub view ShelfScreen(on.open: Finished) {
   <main class="shelf">
     <header>
       <h2>"Your shelf"</h2>

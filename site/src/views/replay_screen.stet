@@ -8,10 +8,11 @@ import ../state/replaying
 import ./board
 import ./keepsake { Keepsake }
 import ./lookahead { Lookahead }
-import ./play { Survey, Tools }
 import ./scores { Scores }
+import ./survey { Survey }
+import ./tools { Tools }
 
-pub view Playback(played: Finished, move: Int, on.fold) {
+pub view ReplayScreen(played: Finished, move: Int, on.fold) {
   <main class="replay">
     <div class="column">
       <Scores/>
