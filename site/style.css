@@ -40,89 +40,9 @@ canvas { display: block; width: 100%; height: auto }
 .opening { padding: 4rem 0; color: var(--soft-ink); text-align: center; animation: unseen 0.4s }
 @keyframes unseen { from, to { opacity: 0 } }
 
+/* On a phone held sideways, play.css makes this lower. */
 .masthead { display: flex; align-items: center; gap: 0.5rem; min-height: 4.25rem }
 .masthead h1 { margin-right: auto; font-size: clamp(1.15rem, 4vw, 1.7rem) }
-
-.play {
-  display: grid;
-  grid-template:
-    "scores stage survey" auto
-    "advice stage survey" 1fr
-    / 16rem minmax(0, 1fr) clamp(17rem, 27vw, 25rem);
-  gap: 0.75rem 1rem;
-  align-items: start;
-}
-
-.stage {
-  grid-area: stage;
-  justify-self: center;
-  width: min(100%, max(100dvh - 9rem, 18rem));
-}
-
-.floating {
-  background:
-    radial-gradient(32% 4% at 50% 96%, #6b4a2440, transparent),
-    radial-gradient(closest-side, #d9c6a5 60%, transparent);
-}
-
-#ball { touch-action: none; cursor: grab }
-canvas.clickable, #ball.clickable { cursor: pointer }
-
-.tools { display: flex; flex-wrap: wrap; justify-content: center; gap: 0.5rem; margin-top: 0.5rem }
-
-/* A slip of paper that lies on the desk. */
-.slip {
-  display: grid;
-  gap: 0.7rem;
-  padding: 0.9rem 1rem;
-  border-radius: 0.5rem;
-  background: var(--sheet);
-  box-shadow: 0 0 0 1px var(--rule);
-}
-
-.slip h3 { font-size: 1.1rem }
-.advice { grid-area: advice }
-.survey { grid-area: survey; display: grid; gap: 0.75rem }
-figure { margin: 0 }
-figcaption { margin-top: 0.25rem; color: var(--soft-ink); font-size: 0.8rem; text-align: center }
-
-.point {
-  display: inline-grid;
-  place-items: center;
-  width: 1.4rem;
-  height: 1.4rem;
-  border-radius: 50%;
-  background: var(--paper);
-  color: white;
-  font-size: 0.75rem;
-  font-weight: 700;
-}
-
-.point.sealed { box-shadow: 0 0 0 2px var(--gold) }
-
-@media (max-width: 60rem) {
-  .play { grid-template: "scores" "stage" "survey" "advice" / minmax(0, 1fr) }
-  .play.finished { grid-template-areas: "scores" "stage" "advice" "survey" }
-  .stage { max-width: 34rem }
-  .survey { grid-template-columns: repeat(auto-fit, minmax(min(17rem, 100%), 1fr)); align-items: center }
-  .survey figure { order: 1 }
-}
-
-/* A phone held sideways. The ball is beside the scores, as tall as the room under the masthead. */
-@media screen and (orientation: landscape) and (35rem <= width <= 60rem) and (max-height: 32rem) {
-  .masthead { min-height: 3rem }
-
-  .play, .play.finished {
-    --picture-width: clamp(260px, 100svh - 3.5rem, 50vw);
-    grid-template:
-      "scores stage" auto
-      "advice stage" 1fr
-      "survey survey" auto
-      / minmax(0, 1fr) var(--picture-width);
-  }
-
-  .stage, .survey figure { justify-self: center; width: min(100%, var(--picture-width)) }
-}
 
 /* Away from the game, a phone's masthead gives its room to the way back. */
 @media (max-width: 48rem) {
@@ -143,21 +63,39 @@ figcaption { margin-top: 0.25rem; color: var(--soft-ink); font-size: 0.8rem; tex
   .masthead button { flex: 1 1 auto }
 }
 
-/* In high contrast, only patches of paper keep their own colors. Each is edged in the text's color,
-   since some papers are close to black, and gold is close to white. */
-@media (forced-colors: active) {
-  .point {
-    forced-color-adjust: none;
-    width: 1.7rem;
-    height: 1.7rem;
-    margin: 2px;
-    background-image: radial-gradient(circle, Canvas 0.48rem, transparent calc(0.48rem + 1px));
-    color: CanvasText;
-    box-shadow: 0 0 0 1px;
-  }
-
-  .point.sealed { box-shadow: 0 0 0 3px var(--gold), 0 0 0 4px }
+/* A game and a replay share these columns. Each screen's own sheet says what goes in them, and can
+   override them, since :where() has no specificity. */
+:where(.tabletop) {
+  display: grid;
+  grid-template-columns: 16rem minmax(0, 1fr) clamp(17rem, 27vw, 25rem);
+  gap: 0.75rem 1rem;
+  align-items: start;
 }
+
+@media (max-width: 60rem) {
+  :where(.tabletop) { grid-template-columns: minmax(0, 1fr) }
+}
+
+.floating {
+  background:
+    radial-gradient(32% 4% at 50% 96%, #6b4a2440, transparent),
+    radial-gradient(closest-side, #d9c6a5 60%, transparent);
+}
+
+/* A slip of paper that lies on the desk. */
+.slip {
+  display: grid;
+  gap: 0.7rem;
+  padding: 0.9rem 1rem;
+  border-radius: 0.5rem;
+  background: var(--sheet);
+  box-shadow: 0 0 0 1px var(--rule);
+}
+
+.slip h3 { font-size: 1.1rem }
+.advice { grid-area: advice }
+figure { margin: 0 }
+figcaption { margin-top: 0.25rem; color: var(--soft-ink); font-size: 0.8rem; text-align: center }
 
 @media print {
   html, body { background: none }

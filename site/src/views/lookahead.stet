@@ -66,7 +66,9 @@ view Findings(hint: Hint) {
   mover = hint.asked_at.mover
 
   <p class="suggestion">{suggestion(hint.asked_at, hint.moves)}</p>
-  <p class="verdict">{verdict(hint.found, shown.paper_name(mover), shown.paper_name(mover.rival()))}</p>
+  <p class="verdict">
+    {verdict(hint.found, shown.paper_name(mover), shown.paper_name(mover.rival()))}
+  </p>
   <dl>
     <dt>"Moves ahead"</dt><dd>"{hint.found.depth}"</dd>
     <dt>"Positions weighed"</dt><dd>{hint.found.positions_seen.with_commas()}</dd>

@@ -15,7 +15,7 @@ pub view Play(on.fold) {
     await computer.take_turn()
   }
 
-  <main class="play" class.finished={session.now.is_complete()}>
+  <main class="play tabletop" class.finished={session.now.is_complete()}>
     <Scores/>
     <div class="stage">
       <board.Ball/>

@@ -1,9 +1,4 @@
-.replay {
-  display: grid;
-  grid-template: "scores stage survey" auto / 16rem minmax(0, 1fr) clamp(17rem, 27vw, 25rem);
-  gap: 0.75rem 1rem;
-  align-items: start;
-}
+.replay { grid-template-areas: "scores stage survey" }
 
 .column { display: flex; flex-direction: column; gap: 0.75rem }
 .middle { gap: 0.5rem }
@@ -52,11 +47,7 @@
 
 /* One column, in which the ball shrinks until the buttons under it show too. */
 @media (max-width: 60rem) {
-  .replay {
-    grid-template:
-      "scores" "stage" "stepper" "tools" "advice" "keepsake" "moves" "survey" / minmax(0, 1fr);
-  }
-
+  .replay { grid-template-areas: "scores" "stage" "stepper" "tools" "advice" "keepsake" "moves" "survey" }
   .column { display: contents }
   .held { grid-area: stage; justify-self: center; width: clamp(10rem, 100svh - 21rem, min(100%, 34rem)) }
   .stepper { grid-area: stepper }
@@ -76,7 +67,8 @@
   .count { grid-column: 1 / 3 }
 }
 
-/* A phone held sideways. The buttons are beside the ball, where no change of words can move them. */
+/* A phone held sideways. The buttons are beside the ball, where no change of words can move them.
+   This ball is only looked at, so it may shrink, and two columns fit from 32rem. The game's need 35. */
 @media screen and (orientation: landscape) and (32rem <= width <= 60rem) and (max-height: 32rem) {
   .replay {
     --picture-width: min(100svh - 3.5rem, 46vw);

@@ -13,7 +13,7 @@ import ./survey { Survey }
 import ./tools { Tools }
 
 pub view ReplayScreen(played: Finished, move: Int, on.fold) {
-  <main class="replay">
+  <main class="replay tabletop">
     <div class="column">
       <Scores/>
       <Keepsake key={link.write(played)} played={played} on.fold={on.fold()}/>

@@ -35,6 +35,21 @@ small { color: var(--soft-ink); font: 0.85rem var(--font-sans) }
 .pulls .spent { opacity: 0.2 }
 .claims { grid-column: 1 / 3; flex-wrap: wrap; gap: 0.35rem; min-height: 1.4rem }
 
+.point {
+  display: inline-grid;
+  place-items: center;
+  width: 1.4rem;
+  height: 1.4rem;
+  border-radius: 50%;
+  background: var(--paper);
+  color: white;
+  font-size: 0.75rem;
+  font-weight: 700;
+}
+
+.point.sealed { box-shadow: 0 0 0 2px var(--gold) }
+
+/* The cards go side by side, except on a phone held sideways, where play.css stacks them. */
 @media (max-width: 60rem) {
   .scores { display: flex; flex-wrap: wrap; align-content: start; gap: 0.5rem }
   .news { width: 100% }
@@ -46,9 +61,20 @@ small { color: var(--soft-ink); font: 0.85rem var(--font-sans) }
   .claims { display: none }
 }
 
-/* A phone held sideways, as in style.css. */
-@media screen and (orientation: landscape) and (35rem <= width <= 60rem) and (max-height: 32rem) {
-  .player { flex-basis: 100% }
+/* In high contrast, only patches of paper keep their own colors. Each is edged in the text's color,
+   since some papers are close to black, and gold is close to white. */
+@media (forced-colors: active) {
+  .point {
+    forced-color-adjust: none;
+    width: 1.7rem;
+    height: 1.7rem;
+    margin: 2px;
+    background-image: radial-gradient(circle, Canvas 0.48rem, transparent calc(0.48rem + 1px));
+    color: CanvasText;
+    box-shadow: 0 0 0 1px;
+  }
+
+  .point.sealed { box-shadow: 0 0 0 3px var(--gold), 0 0 0 4px }
 }
 
 /* The corner gets a layer of its own, so that the card's words keep the person's colors. */

@@ -1,0 +1,2 @@
+#ball { touch-action: none; cursor: grab }
+canvas.clickable, #ball.clickable { cursor: pointer }
