@@ -69,9 +69,6 @@ pub proof fn the_stages_have_every_unit_once(unit: Unit, other: Unit) {
   claim order.size == 30 and (number_of(unit) == number_of(other)) == (unit == other)
 }
 
-expect order.sorted() == ball.units
-expect Stage.all.all(stage => stage.units().size == units_a_stage)
-
 test "every unit after the first joins an earlier one, and all sixty flaps get tucked" {
   tucks = order.map(joins_of).map(joins => joins.into.size + joins.from.size)
   expect tucks[1..].all(count => count > 0)

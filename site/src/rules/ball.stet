@@ -137,12 +137,12 @@ spec fn follows(point: Point, unit: Unit, next: Unit) -> Bool {
 }
 
 // As on real paper, a unit has two flaps, and the units chase each other round each peak in threes.
-// A ring that was written clockwise would break this.
+// Each tuck is in just one such chase. A ring that was written clockwise would break this.
 pub proof fn units_chase_each_other_in_threes(unit: Unit, other: Unit) {
   claim has_two_flaps_a_unit
   claim if tucks_into(other, unit) {
     not tucks_into(unit, other)
-      and (tucks_into(unit, holders[other].0) or tucks_into(unit, holders[other].1))
+      and tucks_into(unit, holders[other].0) != tucks_into(unit, holders[other].1)
   }
 }
 
