@@ -136,12 +136,24 @@ test "a shortcut, or a key that plays, does no more when it's held than when it'
 }
 
 test "every screen fits a small phone" {
+  set_time_limit(120s)
   tab = driver.resume_game(examples.seven_to_five)
   tab.resize(340, 700)
-  for button in ["Rules", "Close", "See how to fold it", "New game"] {
+  for (button, screen) in [
+    ("Rules", ".rulebook"),
+    ("Close", ".play"),
+    ("See how to fold it", ".diagram"),
+    ("New game", ".welcome"),
+    ("Shelf", ".shelf"),
+    (css(".entry .open"), ".replay"),
+    ("See how to fold it", ".diagram"),
+  ] {
     tab.click(button)
-    expect not tab.overflows_horizontally(css("html"))
+    expect tab.is_visible(css(screen)) and not tab.overflows_horizontally(css("html"))
   }
+
+  tab.visit("/#coral-heron")
+  expect tab.is_visible(css(".refusal")) and not tab.overflows_horizontally(css("html"))
 }
 
 test "away from the game, a narrow masthead gives up its title, and then New game" {
