@@ -103,9 +103,9 @@ pub proof fn nobody_pulls_more_than_they_were_given(game: Game, player: Player) 
   each_pull_is_paid_for(opening(game.allowance), game.moves, player)
 }
 
-// Before there was a choice, every game began from this position. Nothing but the position goes
-// into a ruling, a move or a search.
-pub proof fn three_each_opens_as_it_always_did(unit: Unit) {
+// Nothing but the position goes into a ruling, a move or a search, so this settles how a game with
+// three each is played and hinted.
+pub proof fn three_each_opens_an_empty_ball_with_three_pulls_a_side(unit: Unit) {
   start = opening(position.three_each)
   claim start.slots[unit] == :open and start.mover == :first
   claim start.first_pulls == 3 and start.second_pulls == 3

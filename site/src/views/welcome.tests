@@ -98,7 +98,7 @@ test "the numbers outlast a reload, and new ones change nothing until the game i
   }
 }
 
-test "an older page's game began with three each, and three each is hinted as it was" {
+test "an older page's game began with three each, and an empty ball's hint has known figures" {
   set_time_limit(120s)
   saved = `{"setup":{"papers":"sunset","opponent":"friend","seat":"first"},"moves":[0,1,2,2]}`
   tab = driver.open_saved(saved)
