@@ -1,4 +1,4 @@
-import test_tabs { css, wait }
+import test_tabs { BrowserTab, css, wait }
 import ./driver {
   headline, look_at, on_ball, open_game, painted, play_on_ball, play_on_map, point_to, the_ball,
 }
@@ -21,6 +21,44 @@ test "two people insert units, claim a point, and lose it to a pull" {
   expect tab.texts(css(".total")) == ["0", "0"]
   expect tab.texts(css(".pulls")) == ["3 pulls left", "2 pulls left"]
   expect (tab.count(css(".first .spent")), tab.count(css(".second .spent"))) == (0, 1)
+}
+
+// Picks a unit from the inspector's list, and presses the button under it.
+fn play_from_list(tab: BrowserTab, name: Str) {
+  option = tab.texts(css("option")).first_where(it => it.starts_with(name)) else panic("no unit")
+  tab.type("Unit to inspect", option)
+  tab.click(css(".inspector button"))
+  wait(600ms)
+}
+
+test "the example in README.md runs as shown, and both of its links open" {
+  set_time_limit(180s)
+  tab = open_game()
+  tab.set_reduced_motion(true)
+  for (name, said) in [
+    ("AB", "Coral inserted AB."),
+    ("AC", "Indigo inserted AC."),
+    ("BF", "Coral inserted BF, which locked AB."),
+    ("BF", "Indigo pulled out BF."),
+    ("AD", "Coral inserted AD."),
+    ("KL", "Indigo inserted KL."),
+    ("AE", "Coral inserted AE, which claimed point A."),
+  ] {
+    play_from_list(tab, name)
+    expect driver.report(tab) == said
+  }
+
+  for name in driver.empty_slots(tab) { play_from_list(tab, name) }
+  expect headline(tab) == "Coral wins, 8 to 4"
+  tab.click("See how to fold it")
+  expect tab.is_visible("Fold this ball") and tab.is_enabled("Print")
+
+  moves = "AB-AC-BF-BF-AD-KL-AE-AF-BC-BF-BG-BK-CD-CG-CH-DE-DH-DI-EF-EI-EJ-FJ-FK-GH-GK-GL-HI-HL-IJ-IL-JK-JL"
+  tab.visit("/#coral-friend-first-{moves}")
+  expect headline(tab) == "Coral wins, 8 to 4" and tab.is_disabled("Kept")
+  tab.visit("/#amber-crane-second-0-1-{moves}")
+  expect headline(tab) == "Amber wins, 8 to 4" and tab.is_visible("Crane played Amber")
+  expect driver.hands(tab) == [(0, 0), (1, 1)]
 }
 
 test "a double click doesn't pull the unit that it inserted" {
