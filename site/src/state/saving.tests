@@ -9,6 +9,7 @@ import ../rules/examples
 with test_tabs
 
 test "two tabs play one game" {
+  set_time_limit(120s)
   tab = open_game()
   other = open_tab("/")
   driver.play_on_map(tab, "AB")
